@@ -1,0 +1,91 @@
+// Patterns and hyphenated words, and how each is written.
+//
+// Gaps are numbered by the letters before them, so gap 2 of "hyphen" is the one in "hy-phen".
+import unicode
+
+pub type Digit = u8 where it <= 9
+
+// Where an entry was read from.
+pub data Place { file: Text, line: Size }
+
+pub Place is Shown {
+  fn text(self) -> Text { "{@file}:{@line}" }
+}
+
+pub data Pattern {
+  text: Text,  // as written
+  place: Place,
+  letters: List<Char>,
+  digits: List<Digit>,  // one for each gap, with 0 where none was written
+  starts_word: Bool,
+  ends_word: Bool,
+} where letters.size > 0 and digits.size == letters.size + 1
+
+// A word of the trusted list, or an exception.
+pub data Word {
+  text: Text,  // as written
+  place: Place,
+  letters: List<Char>,
+  breaks: List<Size>,  // the gaps that have a hyphen
+}
+
+pub table Malformed | message: Str {
+  no_letters        | "a pattern needs a letter"
+  two_digits        | "a gap can have only one digit"
+  misplaced_dot     | "a dot can only be first or last in a pattern"
+  not_a_pattern     | "a pattern can't have control characters or TeX's ^^ escapes"
+  misplaced_hyphen  | "a hyphen has to be between two letters"
+  not_a_word        | "a word can have only letters, apostrophes and hyphens"
+}
+
+// Patterns and words have to match whatever their case, and however their accents are encoded.
+fn normalized(text: Str) -> Text { unicode.lower_simple(unicode.nfc(text)) }
+
+// Reads a pattern such as ".hy3ph".
+pub fn parse_pattern(text: Str, take place: Place) -> Pattern {
+  var letters = List<Char>(), digits = List<Digit>(), pending: Digit? = none
+  for char in normalized(text.trim_prefix(".").trim_suffix(".")).chars {
+    if char == '.' { fail Malformed.misplaced_dot }
+    if char == '^' or unicode.category(char) is :control { fail Malformed.not_a_pattern }
+    if char.to_digit(10) is some(digit) {
+      if pending is not none { fail Malformed.two_digits }
+      pending = Digit(digit)
+    } else {
+      digits.push(pending.take() else 0)
+      letters.push(char)
+    }
+  }
+
+  if letters.is_empty() { fail Malformed.no_letters }
+  digits.push(pending else 0)
+  Pattern {
+    text,
+    place,
+    letters,
+    digits,
+    starts_word: text.starts_with("."),
+    ends_word: text.ends_with("."),
+  }
+}
+
+// Indic scripts spell words with marks and zero-width joiners as well as letters.
+fn is_word_letter(char: Char) -> Bool {
+  unicode.is_letter(char)
+    or unicode.category(char) is :nonspacing_mark | :spacing_mark
+    or char is '\'' | '’' | '\u{200c}' | '\u{200d}'
+}
+
+// Reads a word such as "hy-phen-ation".
+pub fn parse_word(text: Str, take place: Place) -> Word {
+  var letters = List<Char>(), breaks = List<Size>()
+  for syllable in normalized(text).split('-') {
+    if syllable.is_empty() { fail Malformed.misplaced_hyphen }
+    if not letters.is_empty() { breaks.push(letters.size) }
+    for char in syllable.chars {
+      if not is_word_letter(char) { fail Malformed.not_a_word }
+      letters.push(char)
+    }
+  }
+
+  Word { text, place, letters, breaks }
+}

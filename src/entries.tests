@@ -1,0 +1,41 @@
+const here = Place { file: "test", line: 1 }
+
+test "a pattern has a digit for each gap, and dots tie it to a word's ends" {
+  first = parse_pattern(".hy3ph", here)
+  expect first.letters == "hyph".char_list() and first.digits == [0, 0, 3, 0, 0]
+  expect first.starts_word and not first.ends_word
+
+  last = parse_pattern("4a0b9.", here)
+  expect last.letters == "ab".char_list() and last.digits == [4, 0, 9]
+  expect last.ends_word and not last.starts_word
+}
+
+test "a malformed pattern is refused" {
+  expect parse_pattern(each("", ".", "..", "1", ".1."), here) fails :no_letters
+  expect parse_pattern(each("a12b", "a00b"), here) fails :two_digits
+  expect parse_pattern(each("a.b", "1.a", "a.1", "..a"), here) fails :misplaced_dot
+  expect parse_pattern(each("^^e9t", "a\u{1b}b"), here) fails :not_a_pattern
+}
+
+test "a word's breaks count letters and not bytes" {
+  word = parse_word("é-lé-phant", here)
+  expect word.letters == "éléphant".char_list() and word.breaks == [1, 3]
+}
+
+test "case and the encoding of accents are ignored, and the spelling is kept" {
+  expect parse_word("E\u{301}-té", here).letters == "été".char_list()
+  expect parse_pattern("E\u{301}1t", here).letters == "ét".char_list()
+  expect parse_word("Ta-ble", here).text == "Ta-ble"
+}
+
+test "a word may have apostrophes and vowel signs" {
+  expect parse_word(each("l'ar-bre", "l’ar-bre", "हिं-दी"), here).breaks.size == 1
+}
+
+test "a malformed word is refused" {
+  expect parse_word(each("", "-", "-a", "a-", "a--b"), here) fails :misplaced_hyphen
+  expect parse_word(
+    each("a1b", "etc.", "hy·phen", "hy=phen", "hy\u{ad}phen"),
+    here,
+  ) fails :not_a_word
+}

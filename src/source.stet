@@ -1,0 +1,83 @@
+// Reads the input files. Each has entries between whitespace, and comments from % to the line's
+// end. As in TeX, entries may be grouped in \patterns{…} or \hyphenation{…}.
+import unicode
+import ./entries { Pattern, Place, Word }
+
+pub data SyntaxError { place: Place, token: Text, reason: Text }
+
+// What a pattern file holds. TeX's often end with a few exceptions.
+pub data Contents { patterns: List<Pattern> = [], words: List<Word> = [] }
+
+type Kind = pattern | word
+type Token { text: Str, file: Str, line: Size }
+
+// A group keeps the command that began it, to point at if the group is left unfinished.
+type Group = outside | opening(Kind, Token) | inside(Kind, Token)
+
+fn Token.place(self) -> Place { Place { file: @file, line: @line } }
+
+fn Token.error(self, reason: Str) -> SyntaxError {
+  SyntaxError { place: @place(), token: @text, reason }
+}
+
+// Splits text into entries, commands and braces.
+fn tokens(file: Str, text: Str) -> List<Token> {
+  var found = List<Token>()
+  for index, line in text.trim_prefix("\u{feff}").lines() {
+    (code, _) = line.cut('%')
+    for run in unicode.words(code) {
+      var start = 0
+      for (at, char) in unicode.char_indices(run) {
+        if at > start and (char is '{' | '}' | '\\' or run[start] is '{' | '}') {
+          found.push(Token { text: run[start..at], file, line: index + 1 })
+          start = at
+        }
+      }
+
+      found.push(Token { text: run[start..], file, line: index + 1 })
+    }
+  }
+
+  found
+}
+
+fn Contents.add(edit self, kind: Kind, token: Token) {
+  {
+    match kind {
+      :pattern => @patterns.push(entries.parse_pattern(token.text, token.place()))
+      :word => @words.push(entries.parse_word(token.text, token.place()))
+    }
+  } catch malformed {
+    fail token.error(malformed.message)
+  }
+}
+
+// Entries outside any group are of the kind `ungrouped`.
+fn parse(file: Str, text: Str, ungrouped: Kind) -> Contents {
+  var contents = Contents {}, group = Group.outside
+  for token in tokens(file, text) {
+    match (group, token.text) {
+      (:outside, `\endinput`) => break
+      (:outside, `\patterns`) if ungrouped is :pattern => group = :opening(:pattern, token)
+      (:outside, `\hyphenation`) => group = :opening(:word, token)
+      (:opening(kind, command), `{`) => group = :inside(kind, command)
+      (:opening(_, _), _) => break
+      (:inside(_, _), `}`) => group = :outside
+      (_, `{` | `}`) => fail token.error("this brace is out of place")
+      _ if token.text.starts_with(`\`) => fail token.error("this TeX command can't be used here")
+      (:inside(kind, _), _) => contents.add(kind, token)
+      (:outside, _) => contents.add(ungrouped, token)
+    }
+  }
+
+  match group {
+    :outside => contents
+    :opening(_, command) => fail command.error("its opening brace is missing")
+    :inside(_, command) => fail command.error("its closing brace is missing")
+  }
+}
+
+pub fn parse_patterns(file: Str, text: Str) -> Contents { parse(file, text, :pattern) }
+
+// Reads a word list or an exception file.
+pub fn parse_words(file: Str, text: Str) -> List<Word> { parse(file, text, :word).words }

@@ -1,0 +1,52 @@
+fn patterns_in(text: Str) -> List<Text> {
+  parse_patterns("p", text).patterns.map(pattern => "{pattern.text} {pattern.place}")
+}
+
+fn complaint(text: Str) -> Text {
+  _ = parse_patterns("p", text) catch e { return "{e.place} {e.token}: {e.reason}" }
+  "accepted"
+}
+
+test "entries are split at whitespace, and keep their line" {
+  expect patterns_in("\u{feff}a1b\tc2d % e3f\r\n\r\n% g\n.h4%i")
+    == ["a1b p:1", "c2d p:1", ".h4 p:4"]
+  expect patterns_in(each("", " \n", "% nothing")).is_empty()
+}
+
+test "a TeX file may hold both patterns and exceptions" {
+  contents = parse_patterns("p", `\patterns{a1b é2}\hyphenation {ta-ble}\endinput 123`)
+  expect contents.patterns.map(pattern => pattern.text) == ["a1b", "é2"]
+  expect contents.words.map(word => word.text) == ["ta-ble"]
+}
+
+test "a file of words may be grouped, but has no patterns" {
+  expect parse_words("w", each("a-b c", `\hyphenation{a-b c}`)).map(word => word.text)
+    == ["a-b", "c"]
+  expect parse_words("w", each("a1b", `\patterns{a1b}`)) fails SyntaxError { .. }
+}
+
+test "an error gives its line, its entry and the reason" {
+  expect complaint("a1b\nc22d") == "p:2 c22d: a gap can have only one digit"
+  expect complaint(`\patterns{a1b`) == `p:1 \patterns: its closing brace is missing`
+  expect complaint(each(`\patterns a1b`, `\patterns`))
+    == `p:1 \patterns: its opening brace is missing`
+  expect complaint(`a1b}`) == `p:1 }: this brace is out of place`
+  expect complaint(`\input other`) == `p:1 \input: this TeX command can't be used here`
+}
+
+table Piece  | text: Str {
+  patterns   | `\patterns`
+  exceptions | `\hyphenation`
+  open       | `{`
+  close      | `}`
+  letter     | "é"
+  digit      | "1"
+  dot        | "."
+  hyphen     | "-"
+  comment    | "%"
+  newline    | "\n"
+}
+
+test "any text is read or refused, without a panic" (pieces: List<Piece>, noise: Text) {
+  _ = complaint(pieces.map(piece => piece.text).join("") + noise)
+}

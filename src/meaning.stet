@@ -1,0 +1,36 @@
+// What hyphenation patterns mean, in the spec's own terms. Claims are stated with these
+// definitions, and none of them is ever run.
+import ./entries { Digit, Pattern }
+
+pub spec fn matches_at(pattern: Pattern, letters: [Char], at: Int) -> Bool {
+  end = at + pattern.letters.size
+  0 <= at
+    and end <= letters.size
+    and letters[at..end] == pattern.letters
+    and (at == 0 or not pattern.starts_word)
+    and (end == letters.size or not pattern.ends_word)
+}
+
+// Some match of the pattern puts this digit at the gap. A 0 is the same as no digit.
+pub spec fn supplies(pattern: Pattern, letters: [Char], gap: Int, digit: Digit) -> Bool {
+  digit > 0 and any at in 0..letters.size {
+    matches_at(pattern, letters, at) and pattern.digits.get(gap - at) == digit
+  }
+}
+
+// No pattern puts a higher digit at the gap.
+pub spec fn is_highest(patterns: [Pattern], letters: [Char], gap: Int, digit: Digit) -> Bool {
+  every pattern in patterns {
+    every other: Digit {
+      if supplies(pattern, letters, gap, other) { other <= digit }
+    }
+  }
+}
+
+pub spec fn allows_break(patterns: [Pattern], letters: [Char], gap: Int) -> Bool {
+  any digit: Digit {
+    digit % 2 == 1
+      and is_highest(patterns, letters, gap, digit)
+      and any pattern in patterns { supplies(pattern, letters, gap, digit) }
+  }
+}

@@ -1,0 +1,39 @@
+// Runs every check over the inputs, and gathers the findings.
+import ./entries { Word }
+import ./margins { Margins }
+import ./matcher { Matcher }
+import ./mistakes { Mistake }
+
+pub data Inputs { matcher: Matcher, words: List<Word>, margins: Margins }
+
+pub data Findings {
+  mistakes: List<List<Mistake>>,  // for each listed word
+}
+
+pub fn run(inputs: Inputs) -> Findings {
+  Inputs { matcher, words, margins } = inputs
+  Findings { mistakes: words.map(word => mistakes.find(matcher, margins, word)) }
+}
+
+pub fn Findings.faulty_word_count(self) -> Int { @mistakes.count(found => not found.is_empty()) }
+
+// How many mistakes a pattern is blamed for.
+pub data Culprit { id: Size, wrong: Int = 0, missed: Int = 0 }
+
+// Returns the blamed patterns, worst first.
+pub fn Findings.culprits(self) -> List<Culprit> {
+  var by_id = Map<Size, Culprit>()
+  for found in @mistakes {
+    for mistake in found {
+      for id in mistake.verdict.winners {
+        edit culprit = by_id.get_or_insert(id, Culprit { id })
+        match mistake.kind {
+          :wrong => culprit.wrong += 1
+          :missed => culprit.missed += 1
+        }
+      }
+    }
+  }
+
+  by_id.values().sorted_by(culprit => (-(culprit.wrong + culprit.missed), culprit.id))
+}

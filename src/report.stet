@@ -1,0 +1,73 @@
+// Writes the findings for people to read, with one line for each.
+import printf
+import ./audit { Findings, Inputs }
+import ./entries { Place, Word }
+import ./matcher { Verdict }
+import ./mistakes { Kind }
+
+pub fn text(inputs: Inputs, findings: Findings) -> Text {
+  var out = ""
+  add_section(edit out, "Wrong breaks", mistake_lines(inputs, findings, :wrong))
+  add_section(edit out, "Missed breaks", mistake_lines(inputs, findings, :missed))
+  add_section(edit out, "Patterns responsible", culprit_lines(inputs, findings))
+  out.add(summary(inputs, findings))
+  out
+}
+
+fn add_section(edit out: Text, title: Str, lines: [Text]) {
+  if lines.is_empty() { return }
+  out.add("{title} ({lines.size.with_commas()})\n")
+  for line in lines { out.add("  {printf.replace_control_chars(line)}\n") }
+  out.add("\n")
+}
+
+fn finding(place: Place, entry: Str, remark: Str) -> Text { "{place}: {entry}  {remark}" }
+
+// Shows a gap as in "hy|phen".
+fn marked(word: Word, gap: Size) -> Text {
+  var out = ""
+  for at, letter in word.letters {
+    if at == gap { out.push('|') }
+    out.push_char(letter)
+  }
+
+  out
+}
+
+fn explain_verdict(inputs: Inputs, verdict: Verdict) -> Text {
+  if verdict.winners.is_empty() { return "no pattern has a digit there" }
+  names = verdict.winners.sorted().map(id => {
+    pattern = inputs.matcher.patterns[id]
+    "{pattern.text} ({pattern.place})"
+  })
+
+  "{verdict.digit} from {names.join(", ")}"
+}
+
+fn mistake_lines(inputs: Inputs, findings: Findings, kind: Kind) -> List<Text> {
+  var lines = List<Text>()
+  for index, word in inputs.words {
+    for mistake in findings.mistakes[index] {
+      if mistake.kind != kind { continue }
+      cause = explain_verdict(inputs, mistake.verdict)
+      lines.push(finding(word.place, word.text, "at {marked(word, mistake.gap)}, {cause}"))
+    }
+  }
+
+  lines
+}
+
+fn culprit_lines(inputs: Inputs, findings: Findings) -> List<Text> {
+  findings.culprits().map(culprit => {
+    pattern = inputs.matcher.patterns[culprit.id]
+    counts = "{culprit.wrong.with_commas()} wrong, {culprit.missed.with_commas()} missed"
+    finding(pattern.place, pattern.text, counts)
+  })
+}
+
+fn summary(inputs: Inputs, findings: Findings) -> Text {
+  correct = (inputs.words.size - findings.faulty_word_count()).with_commas()
+  words = inputs.words.size.with_noun("word", "words")
+  patterns = inputs.matcher.patterns.size.with_noun("pattern", "patterns")
+  "{correct} of {words} hyphenated correctly, with {patterns}."
+}

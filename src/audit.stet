@@ -1,18 +1,19 @@
 // Runs every check over the inputs, and gathers the findings.
 import ./entries { Word }
+import ./exceptions { Exceptions }
 import ./margins { Margins }
 import ./matcher { Matcher }
 import ./mistakes { Mistake }
 
-pub data Inputs { matcher: Matcher, words: List<Word>, margins: Margins }
+pub data Inputs { matcher: Matcher, exceptions: Exceptions, words: List<Word>, margins: Margins }
 
 pub data Findings {
   mistakes: List<List<Mistake>>,  // for each listed word
 }
 
 pub fn run(inputs: Inputs) -> Findings {
-  Inputs { matcher, words, margins } = inputs
-  Findings { mistakes: words.map(word => mistakes.find(matcher, margins, word)) }
+  Inputs { matcher, exceptions, words, margins } = inputs
+  Findings { mistakes: words.map(word => mistakes.find(matcher, exceptions, margins, word)) }
 }
 
 pub fn Findings.faulty_word_count(self) -> Int { @mistakes.count(found => not found.is_empty()) }
@@ -25,7 +26,8 @@ pub fn Findings.culprits(self) -> List<Culprit> {
   var by_id = Map<Size, Culprit>()
   for found in @mistakes {
     for mistake in found {
-      for id in mistake.verdict.winners {
+      :patterns(verdict) = mistake.cause else continue
+      for id in verdict.winners {
         edit culprit = by_id.get_or_insert(id, Culprit { id })
         match mistake.kind {
           :wrong => culprit.wrong += 1

@@ -3,6 +3,8 @@ import cli
 import io
 import system
 import ./audit { Inputs }
+import ./entries { Word }
+import ./exceptions { Exceptions }
 import ./margins { Margin, Margins }
 import ./matcher { Matcher }
 import ./report
@@ -15,17 +17,28 @@ const exit_bad_input: u8 = 2
 data Options {
   patterns: cli.File,     // patterns such as .hy3ph
   words: cli.File,        // trusted words such as hy-phen-ation
+  exceptions: cli.File?,  // words that override the patterns
   left_min: Margin = 1,   // the fewest letters before a break
   right_min: Margin = 1,  // the fewest letters after a break
 }
 
-Options is cli.Cli { patterns as "PATTERNS", words as "WORDS" }
+Options is cli.Cli {
+  patterns as "PATTERNS", words as "WORDS", exceptions as "EXCEPTIONS"
+}
+
+fn read_words(file: cli.File) -> List<Word> {
+  source.parse_words(file.text(), io.read_text(file.path()))
+}
 
 fn read_inputs(options: Options) -> Inputs {
   contents = source.parse_patterns(options.patterns.text(), io.read_text(options.patterns.path()))
+  words = read_words(options.words)
+  var exceptions = take contents.words
+  if options.exceptions is some(file) { exceptions.append(read_words(file)) }
   Inputs {
     matcher: Matcher(contents.patterns),
-    words: source.parse_words(options.words.text(), io.read_text(options.words.path())),
+    exceptions: Exceptions(exceptions),
+    words,
     margins: Margins { left: options.left_min, right: options.right_min },
   }
 }

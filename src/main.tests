@@ -8,8 +8,9 @@ fn with_files(patterns: Str, words: Str, scene: fn()) {
 
 test "correct patterns get just the summary, and exit with 0" with scenarios {
   with_files("a1b", "ta-ble", () => {
-    expect run_command("p w")
-      == CommandResult { stdout: "1 of 1 word hyphenated correctly, with 1 pattern.\n" }
+    expect run_command("p w") == CommandResult {
+      stdout: "1 of 1 word hyphenated correctly, with 1 pattern and 0 exceptions.\n",
+    }
   })
 }
 
@@ -28,11 +29,23 @@ test "mistakes are blamed, the worst pattern comes first, and the exit code is 1
       p:1: a2b  0 wrong, 1 missed
       p:2: b1l  1 wrong, 0 missed
 
-    0 of 2 words hyphenated correctly, with 3 patterns.
+    0 of 2 words hyphenated correctly, with 3 patterns and 0 exceptions.
 
     """
   with_files("a2b\nb1l\n1le", "Ta-ble\nap-ple", () => {
     expect run_command("p w") == CommandResult { exit_code: 1, stdout }
+  })
+}
+
+test "the exception file overrides the exceptions in the pattern file" with scenarios {
+  with_files(`\patterns{a1} \hyphenation{ab-c}`, "ab-c", () => {
+    expect run_command("p w").exit_code == 0
+
+    write_file("e", "abc")
+    run = run_command("p w e")
+    expect run.exit_code == 1
+    expect run.stdout.contains("w:1: ab-c  at ab|c, from the exception abc (e:1)\n")
+    expect not run.stdout.contains("Patterns responsible")
   })
 }
 

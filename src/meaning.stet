@@ -1,6 +1,6 @@
 // What hyphenation patterns mean, in the spec's own terms. Claims are stated with these
 // definitions, and none of them is ever run.
-import ./entries { Digit, Pattern }
+import ./entries { Digit, Pattern, Word }
 
 pub spec fn matches_at(pattern: Pattern, letters: [Char], at: Int) -> Bool {
   end = at + pattern.letters.size
@@ -33,4 +33,15 @@ pub spec fn allows_break(patterns: [Pattern], letters: [Char], gap: Int) -> Bool
       and is_highest(patterns, letters, gap, digit)
       and any pattern in patterns { supplies(pattern, letters, gap, digit) }
   }
+}
+
+// The position of the exception that applies to a word. As in TeX, that's the last one for it.
+pub spec fn exception_for(exceptions: [Word], letters: [Char]) -> Int? {
+  exceptions.find_last_where(exception => exception.letters == letters)
+}
+
+// Whether the typesetter may break the word at the gap.
+pub spec fn gets_break(patterns: [Pattern], exceptions: [Word], letters: [Char], gap: Int) -> Bool {
+  id = exception_for(exceptions, letters) else return allows_break(patterns, letters, gap)
+  exceptions[id].breaks.has(gap)
 }

@@ -3,7 +3,7 @@ import printf
 import ./audit { Findings, Inputs }
 import ./entries { Place, Word }
 import ./matcher { Verdict }
-import ./mistakes { Kind }
+import ./mistakes { Cause, Kind }
 
 pub fn text(inputs: Inputs, findings: Findings) -> Text {
   var out = ""
@@ -44,12 +44,24 @@ fn explain_verdict(inputs: Inputs, verdict: Verdict) -> Text {
   "{verdict.digit} from {names.join(", ")}"
 }
 
+fn name_exception(inputs: Inputs, id: Size) -> Text {
+  exception = inputs.exceptions.words[id]
+  "{exception.text} ({exception.place})"
+}
+
+fn explain_cause(inputs: Inputs, cause: Cause) -> Text {
+  match cause {
+    :patterns(verdict) => explain_verdict(inputs, verdict)
+    :exception(id) => "from the exception {name_exception(inputs, id)}"
+  }
+}
+
 fn mistake_lines(inputs: Inputs, findings: Findings, kind: Kind) -> List<Text> {
   var lines = List<Text>()
   for index, word in inputs.words {
     for mistake in findings.mistakes[index] {
       if mistake.kind != kind { continue }
-      cause = explain_verdict(inputs, mistake.verdict)
+      cause = explain_cause(inputs, mistake.cause)
       lines.push(finding(word.place, word.text, "at {marked(word, mistake.gap)}, {cause}"))
     }
   }
@@ -69,5 +81,6 @@ fn summary(inputs: Inputs, findings: Findings) -> Text {
   correct = (inputs.words.size - findings.faulty_word_count()).with_commas()
   words = inputs.words.size.with_noun("word", "words")
   patterns = inputs.matcher.patterns.size.with_noun("pattern", "patterns")
-  "{correct} of {words} hyphenated correctly, with {patterns}."
+  exceptions = inputs.exceptions.words.size.with_noun("exception", "exceptions")
+  "{correct} of {words} hyphenated correctly, with {patterns} and {exceptions}."
 }

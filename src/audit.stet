@@ -1,6 +1,6 @@
 // Runs every check over the inputs, and gathers the findings.
 import ./entries { Word }
-import ./exceptions { Exceptions }
+import ./exceptions { Exceptions, Need }
 import ./margins { Margins }
 import ./matcher { Matcher }
 import ./mistakes { Mistake }
@@ -9,11 +9,15 @@ pub data Inputs { matcher: Matcher, exceptions: Exceptions, words: List<Word>, m
 
 pub data Findings {
   mistakes: List<List<Mistake>>,  // for each listed word
+  needs: List<Need>,              // for each exception
 }
 
 pub fn run(inputs: Inputs) -> Findings {
   Inputs { matcher, exceptions, words, margins } = inputs
-  Findings { mistakes: words.map(word => mistakes.find(matcher, exceptions, margins, word)) }
+  Findings {
+    mistakes: words.map(word => mistakes.find(matcher, exceptions, margins, word)),
+    needs: List.filled_by(exceptions.words.size, id => exceptions.need(id, matcher, margins)),
+  }
 }
 
 pub fn Findings.faulty_word_count(self) -> Int { @mistakes.count(found => not found.is_empty()) }

@@ -1,6 +1,8 @@
 // Exceptions override the patterns for whole words. An exception's id is its position in the list.
-import ./entries { Word }
-import ./meaning { exception_for }
+import ./entries { Pattern, Word }
+import ./margins { Margins }
+import ./matcher { Matcher }
+import ./meaning { allows_break, exception_for }
 
 pub type Exceptions { pub readonly words: List<Word>, id_by_letters: Map<List<Char>, Size> }
   claim every letters: List<Char> {
@@ -27,4 +29,36 @@ pub fn Exceptions.find(self, letters: List<Char>) -> Size? {
   claim result == exception_for(@words, letters)
 
   @id_by_letters.get(letters)
+}
+
+pub type Need = needed | same_as_patterns | replaced(by: Size)
+
+pub spec fn patterns_suffice(patterns: [Pattern], margins: Margins, word: Word) -> Bool {
+  every gap in 0..=word.letters.size {
+    if margins.allow(word.letters.size, gap) {
+      allows_break(patterns, word.letters, gap) == word.breaks.has(gap)
+    }
+  }
+}
+
+// Says whether an exception does anything.
+pub fn Exceptions.need(self, id: Size, matcher: Matcher, margins: Margins) -> Need {
+  require id < @words.size
+
+  claim match result {
+    :replaced(by) => by != id and exception_for(@words, @words[id].letters) == by
+    :needed | :same_as_patterns => exception_for(@words, @words[id].letters) == id
+      and (result is :same_as_patterns) == patterns_suffice(matcher.patterns, margins, @words[id])
+  }
+
+  word = @words[id]
+  applied = @find(word.letters) else panic("every exception's word is indexed")
+  if applied != id { return :replaced(applied) }
+  for gap, verdict in matcher.verdicts(word.letters) {
+    if margins.allow(word.letters.size, gap) and verdict.is_break() != word.breaks.has(gap) {
+      return :needed
+    }
+  }
+
+  :same_as_patterns
 }

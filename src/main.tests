@@ -49,6 +49,21 @@ test "the exception file overrides the exceptions in the pattern file" with scen
   })
 }
 
+test "needless exceptions are listed with their reasons, and aren't mistakes" with scenarios {
+  stdout = """
+    Needless exceptions (2)
+      e:1: tab-le  replaced by ta-ble (e:2)
+      e:2: ta-ble  the patterns give the same breaks
+
+    1 of 1 word hyphenated correctly, with 1 pattern and 3 exceptions.
+
+    """
+  with_files("a1b", "ta-ble", () => {
+    write_file("e", "tab-le\nta-ble\ncrab")
+    expect run_command("p w e") == CommandResult { stdout }
+  })
+}
+
 test "each margin hides the gaps at its own end" with scenarios {
   with_files("a1", "abc", () => {
     expect run_command("p w --left-min 2").exit_code == 0

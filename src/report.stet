@@ -10,6 +10,7 @@ pub fn text(inputs: Inputs, findings: Findings) -> Text {
   add_section(edit out, "Wrong breaks", mistake_lines(inputs, findings, :wrong))
   add_section(edit out, "Missed breaks", mistake_lines(inputs, findings, :missed))
   add_section(edit out, "Patterns responsible", culprit_lines(inputs, findings))
+  add_section(edit out, "Needless exceptions", needless_lines(inputs, findings))
   out.add(summary(inputs, findings))
   out
 }
@@ -75,6 +76,21 @@ fn culprit_lines(inputs: Inputs, findings: Findings) -> List<Text> {
     counts = "{culprit.wrong.with_commas()} wrong, {culprit.missed.with_commas()} missed"
     finding(pattern.place, pattern.text, counts)
   })
+}
+
+fn needless_lines(inputs: Inputs, findings: Findings) -> List<Text> {
+  var lines = List<Text>()
+  for id, exception in inputs.exceptions.words {
+    reason = match findings.needs[id] {
+      :needed => continue
+      :same_as_patterns => "the patterns give the same breaks"
+      :replaced(by) => "replaced by {name_exception(inputs, by)}"
+    }
+
+    lines.push(finding(exception.place, exception.text, reason))
+  }
+
+  lines
 }
 
 fn summary(inputs: Inputs, findings: Findings) -> Text {

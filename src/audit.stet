@@ -1,4 +1,5 @@
 // Runs every check over the inputs, and gathers the findings.
+import ./coverage { Coverage }
 import ./entries { Word }
 import ./exceptions { Exceptions, Need }
 import ./margins { Margins }
@@ -10,6 +11,7 @@ pub data Inputs { matcher: Matcher, exceptions: Exceptions, words: List<Word>, m
 pub data Findings {
   mistakes: List<List<Mistake>>,  // for each listed word
   needs: List<Need>,              // for each exception
+  coverage: List<Coverage>,       // for each pattern
 }
 
 pub fn run(inputs: Inputs) -> Findings {
@@ -17,6 +19,7 @@ pub fn run(inputs: Inputs) -> Findings {
   Findings {
     mistakes: words.map(word => mistakes.find(matcher, exceptions, margins, word)),
     needs: List.filled_by(exceptions.words.size, id => exceptions.need(id, matcher, margins)),
+    coverage: coverage.measure(matcher, words, margins),
   }
 }
 

@@ -64,6 +64,21 @@ test "needless exceptions are listed with their reasons, and aren't mistakes" wi
   })
 }
 
+test "untested patterns are listed, and an exception's word doesn't test one" with scenarios {
+  stdout = """
+    Untested patterns (2)
+      p:2: x1y  matches no listed word
+      p:3: 1ta  matches, but has no digit where a listed word could break
+
+    1 of 1 word hyphenated correctly, with 3 patterns and 1 exception.
+
+    """
+  with_files("a1b\nx1y\n1ta", "ta-ble", () => {
+    write_file("e", "xy")
+    expect run_command("p w e") == CommandResult { stdout }
+  })
+}
+
 test "each margin hides the gaps at its own end" with scenarios {
   with_files("a1", "abc", () => {
     expect run_command("p w --left-min 2").exit_code == 0

@@ -11,11 +11,19 @@ pub spec fn matches_at(pattern: Pattern, letters: [Char], at: Int) -> Bool {
     and (end == letters.size or not pattern.ends_word)
 }
 
+pub spec fn matches(pattern: Pattern, letters: [Char]) -> Bool {
+  any at in 0..letters.size { matches_at(pattern, letters, at) }
+}
+
 // Some match of the pattern puts this digit at the gap. A 0 is the same as no digit.
 pub spec fn supplies(pattern: Pattern, letters: [Char], gap: Int, digit: Digit) -> Bool {
   digit > 0 and any at in 0..letters.size {
     matches_at(pattern, letters, at) and pattern.digits.get(gap - at) == digit
   }
+}
+
+pub spec fn has_digit(pattern: Pattern, letters: [Char], gap: Int) -> Bool {
+  any digit: Digit { supplies(pattern, letters, gap, digit) }
 }
 
 // No pattern puts a higher digit at the gap.

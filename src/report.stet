@@ -11,6 +11,7 @@ pub fn text(inputs: Inputs, findings: Findings) -> Text {
   add_section(edit out, "Missed breaks", mistake_lines(inputs, findings, :missed))
   add_section(edit out, "Patterns responsible", culprit_lines(inputs, findings))
   add_section(edit out, "Needless exceptions", needless_lines(inputs, findings))
+  add_section(edit out, "Untested patterns", untested_lines(inputs, findings))
   out.add(summary(inputs, findings))
   out
 }
@@ -88,6 +89,21 @@ fn needless_lines(inputs: Inputs, findings: Findings) -> List<Text> {
     }
 
     lines.push(finding(exception.place, exception.text, reason))
+  }
+
+  lines
+}
+
+fn untested_lines(inputs: Inputs, findings: Findings) -> List<Text> {
+  var lines = List<Text>()
+  for id, pattern in inputs.matcher.patterns {
+    reason = match findings.coverage[id] {
+      :tested(_, _) => continue
+      :unmatched => "matches no listed word"
+      :no_digit => "matches, but has no digit where a listed word could break"
+    }
+
+    lines.push(finding(pattern.place, pattern.text, reason))
   }
 
   lines

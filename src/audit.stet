@@ -5,6 +5,7 @@ import ./exceptions { Exceptions, Need }
 import ./margins { Margins }
 import ./matcher { Matcher }
 import ./mistakes { Mistake }
+import ./redundancy
 
 pub data Inputs { matcher: Matcher, exceptions: Exceptions, words: List<Word>, margins: Margins }
 
@@ -12,15 +13,34 @@ pub data Findings {
   mistakes: List<List<Mistake>>,  // for each listed word
   needs: List<Need>,              // for each exception
   coverage: List<Coverage>,       // for each pattern
+  is_redundant: List<Bool>,       // for each pattern
 }
 
 pub fn run(inputs: Inputs) -> Findings {
   Inputs { matcher, exceptions, words, margins } = inputs
+  needs = List.filled_by(exceptions.words.size, id => exceptions.need(id, matcher, margins))
+  covered = coverage.measure(matcher, words, margins)
+  is_tested = covered.map(each => each is :tested(_, _))
+
+  // Once a needless exception is removed its word relies on the patterns, even if it isn't listed.
+  protected = words + left_to_patterns(exceptions.words, needs)
   Findings {
     mistakes: words.map(word => mistakes.find(matcher, exceptions, margins, word)),
-    needs: List.filled_by(exceptions.words.size, id => exceptions.need(id, matcher, margins)),
-    coverage: coverage.measure(matcher, words, margins),
+    needs,
+    coverage: covered,
+    is_redundant: redundancy.find(matcher, protected, margins, is_tested),
   }
+}
+
+fn left_to_patterns(exceptions: [Word], needs: [Need]) -> List<Word> {
+  require needs.size == exceptions.size
+
+  var words = List<Word>()
+  for id, exception in exceptions {
+    if needs[id] is :same_as_patterns { words.push(exception) }
+  }
+
+  words
 }
 
 pub fn Findings.faulty_word_count(self) -> Int { @mistakes.count(found => not found.is_empty()) }

@@ -29,6 +29,9 @@ test "mistakes are blamed, the worst pattern comes first, and the exit code is 1
       p:1: a2b  0 wrong, 1 missed
       p:2: b1l  1 wrong, 0 missed
 
+    Redundant patterns (1)
+      p:2: b1l  always overruled or tied, as at tab|le by 1 from 1le (p:3)
+
     0 of 2 words hyphenated correctly, with 3 patterns and 0 exceptions.
 
     """
@@ -76,6 +79,30 @@ test "untested patterns are listed, and an exception's word doesn't test one" wi
   with_files("a1b\nx1y\n1ta", "ta-ble", () => {
     write_file("e", "xy")
     expect run_command("p w e") == CommandResult { stdout }
+  })
+}
+
+test "a redundant pattern is shown with one that outdoes it and stays" with scenarios {
+  stdout = """
+    Redundant patterns (2)
+      p:1: a2  always overruled or tied, as at ta|ble by 3 from a3b (p:2)
+      p:3: 3bl  always overruled or tied, as at ta|ble by 3 from a3b (p:2)
+
+    1 of 1 word hyphenated correctly, with 3 patterns and 0 exceptions.
+
+    """
+  with_files("a2\na3b\n3bl", "ta-ble", () => {
+    expect run_command("p w") == CommandResult { stdout }
+  })
+}
+
+test "a pattern isn't redundant if it's what makes an exception needless" with scenarios {
+  with_files("a1 a2b", "ab", () => {
+    write_file("needless", "a-c")
+    write_file("needed", "ac")
+    expect run_command("p w needless").stdout.contains("Needless exceptions (1)")
+    expect not run_command("p w needless").stdout.contains("Redundant")
+    expect run_command("p w needed").stdout.contains("Redundant patterns (1)")
   })
 }
 

@@ -11,6 +11,7 @@ pub fn text(inputs: Inputs, findings: Findings) -> Text {
   add_section(edit out, "Missed breaks", mistake_lines(inputs, findings, :missed))
   add_section(edit out, "Patterns responsible", culprit_lines(inputs, findings))
   add_section(edit out, "Needless exceptions", needless_lines(inputs, findings))
+  add_section(edit out, "Redundant patterns", redundant_lines(inputs, findings))
   add_section(edit out, "Untested patterns", untested_lines(inputs, findings))
   out.add(summary(inputs, findings))
   out
@@ -89,6 +90,23 @@ fn needless_lines(inputs: Inputs, findings: Findings) -> List<Text> {
     }
 
     lines.push(finding(exception.place, exception.text, reason))
+  }
+
+  lines
+}
+
+// Each line shows one gap where the pattern is outdone, and names only patterns that stay.
+fn redundant_lines(inputs: Inputs, findings: Findings) -> List<Text> {
+  var lines = List<Text>()
+  for id, pattern in inputs.matcher.patterns {
+    if not findings.is_redundant[id] { continue }
+    :tested(index, gap) = findings.coverage[id] else panic("only a tested pattern is redundant")
+    word = inputs.words[index]
+    verdicts = inputs.matcher.verdicts(word.letters)
+    winners = verdicts[gap].winners.filter(winner => not findings.is_redundant[winner])
+    rivals = explain_verdict(inputs, Verdict { digit: verdicts[gap].digit, winners })
+    remark = "always overruled or tied, as at {marked(word, gap)} by {rivals}"
+    lines.push(finding(pattern.place, pattern.text, remark))
   }
 
   lines

@@ -4,7 +4,9 @@ import ./entries { Word }
 import ./exceptions { Exceptions, Need }
 import ./margins { Margins }
 import ./matcher { Matcher }
+import ./meaning { matches }
 import ./mistakes { Mistake }
+import ./pruning
 import ./redundancy
 
 pub data Inputs { matcher: Matcher, exceptions: Exceptions, words: List<Word>, margins: Margins }
@@ -17,6 +19,24 @@ pub data Findings {
 }
 
 pub fn run(inputs: Inputs) -> Findings {
+  claim result.mistakes.size == inputs.words.size
+  claim every index, word in inputs.words {
+    result.mistakes[index] == mistakes.find(inputs.matcher, inputs.exceptions, inputs.margins, word)
+  }
+
+  // A pattern that matches no listed word is untested, and never redundant.
+  claim every id, pattern in inputs.matcher.patterns {
+    if not inputs.words.any(word => matches(pattern, word.letters)) {
+      result.coverage.get(id) == :unmatched and result.is_redundant.get(id) == false
+    }
+  }
+
+  // An exception is needless just when it's replaced, or the patterns give the same breaks.
+  claim pruning.has_right_needs(inputs, result)
+
+  // Acting on the findings changes the breaks of no listed or excepted word.
+  claim pruning.is_safe(inputs, result)
+
   Inputs { matcher, exceptions, words, margins } = inputs
   needs = List.filled_by(exceptions.words.size, id => exceptions.need(id, matcher, margins))
   covered = coverage.measure(matcher, words, margins)
@@ -24,16 +44,23 @@ pub fn run(inputs: Inputs) -> Findings {
 
   // Once a needless exception is removed its word relies on the patterns, even if it isn't listed.
   protected = words + left_to_patterns(exceptions.words, needs)
-  Findings {
+  findings = Findings {
     mistakes: words.map(word => mistakes.find(matcher, exceptions, margins, word)),
     needs,
     coverage: covered,
     is_redundant: redundancy.find(matcher, protected, margins, is_tested),
   }
+
+  proof pruning.safe_if_protected(inputs, findings)
+  findings
 }
 
 fn left_to_patterns(exceptions: [Word], needs: [Need]) -> List<Word> {
   require needs.size == exceptions.size
+
+  claim every id, exception in exceptions {
+    if needs[id] is :same_as_patterns { result.has(exception) }
+  }
 
   var words = List<Word>()
   for id, exception in exceptions {

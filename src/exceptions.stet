@@ -41,15 +41,27 @@ pub spec fn patterns_suffice(patterns: [Pattern], margins: Margins, word: Word) 
   }
 }
 
+pub spec fn Need.is_right(
+  self,
+  patterns: [Pattern],
+  exceptions: [Word],
+  margins: Margins,
+  id: Int,
+) -> Bool {
+  word = exceptions.get(id) else return false
+  applied = exception_for(exceptions, word.letters)
+  match self {
+    :needed => applied == id and not patterns_suffice(patterns, margins, word)
+    :same_as_patterns => applied == id and patterns_suffice(patterns, margins, word)
+    :replaced(by) => applied == by and by != id
+  }
+}
+
 // Says whether an exception does anything.
 pub fn Exceptions.need(self, id: Size, matcher: Matcher, margins: Margins) -> Need {
   require id < @words.size
 
-  claim match result {
-    :replaced(by) => by != id and exception_for(@words, @words[id].letters) == by
-    :needed | :same_as_patterns => exception_for(@words, @words[id].letters) == id
-      and (result is :same_as_patterns) == patterns_suffice(matcher.patterns, margins, @words[id])
-  }
+  claim result.is_right(matcher.patterns, @words, margins, id)
 
   word = @words[id]
   applied = @find(word.letters) else panic("every exception's word is indexed")

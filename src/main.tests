@@ -106,6 +106,17 @@ test "a pattern isn't redundant if it's what makes an exception needless" with s
   })
 }
 
+test "a needless exception for an unlisted word is to be moved to the list" with scenarios {
+  with_files(".a1a1a .a1", "aaa", () => {
+    write_file("e", "a-a")
+    advice = "e:1: a-a  the patterns give the same breaks; move it to the word list\n"
+    expect run_command("p w e").stdout.contains(advice)
+
+    write_file("w", "aaa a-a")
+    expect not run_command("p w").stdout.contains("Redundant")
+  })
+}
+
 test "each margin hides the gaps at its own end" with scenarios {
   with_files("a1", "abc", () => {
     expect run_command("p w --left-min 2").exit_code == 0

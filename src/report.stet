@@ -80,12 +80,16 @@ fn culprit_lines(inputs: Inputs, findings: Findings) -> List<Text> {
   })
 }
 
+// If an unlisted word's exception were just deleted, the next audit wouldn't know of the word, and
+// could call the patterns that it relies on redundant.
 fn needless_lines(inputs: Inputs, findings: Findings) -> List<Text> {
+  listed = Set.of(inputs.words.filter_map(word => inputs.exceptions.find(word.letters)))
   var lines = List<Text>()
   for id, exception in inputs.exceptions.words {
     reason = match findings.needs[id] {
       :needed => continue
-      :same_as_patterns => "the patterns give the same breaks"
+      :same_as_patterns if listed.has(id) => "the patterns give the same breaks"
+      :same_as_patterns => "the patterns give the same breaks; move it to the word list"
       :replaced(by) => "replaced by {name_exception(inputs, by)}"
     }
 

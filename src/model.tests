@@ -3,7 +3,7 @@
 
 // The highest digit that the pattern puts at the gap, or none if it doesn't match the word.
 pub fn digit(pattern: Str, word: Str, gap: Int) -> Int? {
-  dotted = ".{word.replace("-", "")}."
+  dotted = ".{spelling(word)}."
   var best: Int? = none
   for start in 0..dotted.size {
     var at = start, fits = true, found = 0
@@ -24,4 +24,31 @@ pub fn digit(pattern: Str, word: Str, gap: Int) -> Int? {
 
 pub fn winning_digit(patterns: [Text], word: Str, gap: Int) -> Int {
   patterns.filter_map(pattern => digit(pattern, word, gap)).max() else 0
+}
+
+pub fn spelling(word: Str) -> Text { word.replace("-", "") }
+
+pub fn has_hyphen(word: Str, gap: Int) -> Bool {
+  var letters = 0
+  for byte in word.bytes {
+    if byte != '-' { letters += 1 } else if letters == gap { return true }
+  }
+
+  false
+}
+
+pub data Language { patterns: List<Text>, exceptions: List<Text>, left: Int, right: Int }
+
+pub fn Language.gaps(self, word: Str) -> List<Int> {
+  var gaps = List<Int>()
+  for gap in @left..=spelling(word).size - @right { gaps.push(gap) }
+  gaps
+}
+
+pub fn Language.breaks(self, word: Str) -> List<Int> {
+  if @exceptions.last_where(entry => spelling(entry) == spelling(word)) is some(exception) {
+    return @gaps(word).filter(gap => has_hyphen(exception, gap))
+  }
+
+  @gaps(word).filter(gap => winning_digit(@patterns, word, gap) % 2 == 1)
 }

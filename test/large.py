@@ -1,0 +1,73 @@
+#!/usr/bin/env python3
+"""Audits a made-up language of a real one's size with the built program, $PROGRAM.
+
+It then deletes what the report says can go, and checks that no word's breaks have changed.
+An optional argument sets the number of words.
+"""
+import os
+import random
+import re
+import subprocess
+import sys
+
+PATTERN_COUNT = 25_000
+WORD_COUNT = int(sys.argv[1]) if len(sys.argv) > 1 else 50_000
+EXCEPTION_COUNT = 1_000
+LONGEST_FRAGMENT = 6
+
+rng = random.Random(1)
+
+
+def make_word():
+    syllables = rng.randint(2, 7)
+    return "".join(rng.choice("bdfgklmnprstß") + rng.choice("aeiouä") for _ in range(syllables))
+
+
+def make_patterns():
+    """Returns a map from each fragment to the position and value of its one digit."""
+    patterns = {}
+    while len(patterns) < PATTERN_COUNT:
+        dotted = f".{make_word()}."
+        start = rng.randrange(len(dotted) - 1)
+        fragment = dotted[start : start + rng.randint(2, LONGEST_FRAGMENT)]
+        patterns[fragment] = (rng.randrange(1, len(fragment)), rng.randint(1, 5))
+    return patterns
+
+
+def hyphenate(word, patterns):
+    dotted = f".{word}."
+    digits = [0] * len(dotted)
+    for start in range(len(dotted)):
+        for size in range(2, LONGEST_FRAGMENT + 1):
+            at, digit = patterns.get(dotted[start : start + size], (0, 0))
+            digits[start + at] = max(digits[start + at], digit)
+    return word[0] + "".join("-" * (digit % 2) + c for digit, c in zip(digits[2:], word[1:]))
+
+
+def audit(**files):
+    """Returns the report, after checking that it found every word to be correct."""
+    for name, entries in files.items():
+        with open(name, "w", encoding="utf-8") as file:
+            file.write("\n".join(entries))
+    report = subprocess.check_output([os.environ["PROGRAM"], *files], encoding="utf-8")
+    assert report.splitlines()[-1].startswith(f"{WORD_COUNT:,} of {WORD_COUNT:,} words")
+    return report
+
+
+def without_section(entries, report, title):
+    [section] = [part for part in report.split("\n\n") if part.startswith(title)]
+    named = {int(line) for line in re.findall(r"^  \w+:(\d+):", section, re.MULTILINE)}
+    assert named
+    return [entry for line, entry in enumerate(entries, 1) if line not in named]
+
+
+table = make_patterns()
+patterns = [f"{fragment[:at]}{digit}{fragment[at:]}" for fragment, (at, digit) in table.items()]
+words = [hyphenate(make_word(), table) for _ in range(WORD_COUNT)]
+exceptions = words[:EXCEPTION_COUNT]
+
+first = audit(patterns=patterns, words=words, exceptions=exceptions)
+assert without_section(exceptions, first, "Needless exceptions") == []
+
+second = audit(patterns=without_section(patterns, first, "Redundant patterns"), words=words)
+assert "Redundant patterns" not in second

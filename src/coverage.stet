@@ -27,11 +27,6 @@ pub fn measure(matcher: Matcher, words: [Word], margins: Margins) -> List<Covera
 
   var coverage = List.filled(matcher.patterns.size, Coverage.unmatched)
   for index, word in words {
-    invariant coverage.size == matcher.patterns.size
-    invariant every id, pattern in matcher.patterns {
-      coverage[id].is_right(pattern, words[..index], margins)
-    }
-
     note_matches(edit coverage, matcher, word)
     note_digits(edit coverage, matcher, margins, index, word)
   }

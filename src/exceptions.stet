@@ -13,13 +13,7 @@ pub fn Exceptions.new(take words: List<Word>) -> Exceptions {
   claim result.words == old words
 
   var id_by_letters = Map<List<Char>, Size>()
-  for id, word in words {
-    invariant every letters: List<Char> {
-      id_by_letters.get(letters) == exception_for(words[..id], letters)
-    }
-
-    id_by_letters[word.letters] = id
-  }
+  for id, word in words { id_by_letters[word.letters] = id }
 
   Exceptions { words, id_by_letters }
 }

@@ -38,11 +38,7 @@ pub fn Matcher.new(patterns: [Pattern]) -> Matcher {
   claim result.patterns == patterns
 
   var matcher = Matcher { patterns: [], ids_by_letters: Map(), fragment_sizes: [] }
-  for id, pattern in patterns {
-    invariant matcher.patterns == patterns[..id]
-
-    matcher.add(pattern)
-  }
+  for pattern in patterns { matcher.add(pattern) }
 
   matcher
 }
@@ -69,8 +65,6 @@ fn Matcher.add_matches(self, edit found: List<Match>, letters: [Char], at: Size,
   if end > letters.size { return }
   ids = @ids_by_letters.get(letters[at..end]) else return
   for done, id in ids {
-    invariant every hit in old found { found.has(hit) }
-    invariant every hit in found { (old found).has(hit) or hit.is_real(@patterns, letters) }
     invariant every seen in ids[..done] {
       if matches_at(@patterns[seen], letters, at) { found.has(Match { id: seen, at }) }
     }
@@ -97,17 +91,7 @@ pub fn Matcher.matches(self, letters: [Char]) -> List<Match> {
 
   var found = List<Match>()
   for start in 0..letters.size {
-    invariant every hit in found { hit.is_real(@patterns, letters) }
-    invariant every id, pattern in @patterns {
-      every at in 0..start {
-        if matches_at(pattern, letters, at) { found.has(Match { id, at }) }
-      }
-    }
-
-    spec before = found
     for done, size in @fragment_sizes {
-      invariant every hit in found { hit.is_real(@patterns, letters) }
-      invariant every hit in before { found.has(hit) }
       invariant every id, pattern in @patterns {
         if @fragment_sizes[..done].has(pattern.letters.size)
             and matches_at(pattern, letters, start) {
@@ -146,7 +130,6 @@ pub fn Matcher.votes(self, letters: [Char]) -> List<Vote> {
   var votes = List<Vote>()
   hits = @matches(letters)
   for done, hit in hits {
-    invariant every vote in votes { vote.is_real(@patterns, letters) }
     invariant every seen in hits[..done] {
       every offset, digit in @patterns[seen.id].digits {
         if digit > 0 { has_vote(votes, seen.id, seen.at + offset, digit) }
@@ -156,7 +139,6 @@ pub fn Matcher.votes(self, letters: [Char]) -> List<Vote> {
     spec before = votes
     digits = @patterns[hit.id].digits
     for offset, digit in digits {
-      invariant every vote in votes { vote.is_real(@patterns, letters) }
       invariant every vote in before { votes.has(vote) }
       invariant every earlier in 0..offset {
         if digits[earlier] > 0 { has_vote(votes, hit.id, hit.at + earlier, digits[earlier]) }
@@ -178,7 +160,6 @@ pub fn Matcher.verdicts(self, letters: [Char]) -> List<Verdict> {
   var verdicts = List.filled(letters.size + 1, Verdict {})
   votes = @votes(letters)
   for done, vote in votes {
-    invariant verdicts.size == letters.size + 1
     invariant every gap, verdict in verdicts {
       (verdict.digit == 0) == verdict.winners.is_empty() and every id in verdict.winners {
         id < @patterns.size and supplies(@patterns[id], letters, gap, verdict.digit)

@@ -110,9 +110,6 @@ fn distinct_ties(matcher: Matcher, words: [Word], margins: Margins) -> Set<Tie> 
   var found = Set<Tie>()
   for done, next in words {
     invariant every word in words[..done] { has_ties_of(found, matcher.patterns, word, margins) }
-    invariant every tie in found {
-      any word in words { is_tie_in(tie, matcher.patterns, word, margins) }
-    }
 
     add_ties(edit found, matcher, next, margins)
   }

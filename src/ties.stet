@@ -29,12 +29,13 @@ pub fn choose_removals(ties: [Tie], is_candidate: [Bool]) -> List<Bool> {
   positions = positions_by_id(ties, is_candidate.size)
   var is_removed = List.filled(is_candidate.size, false)
   for id in reverse 0..is_candidate.size {
-    invariant is_removed.size == is_candidate.size
     invariant every other, is_gone in is_removed {
       if is_gone { is_candidate[other] and other >= id }
     }
 
     invariant every tie in ties { tie.any(other => not is_removed[other]) }
+
+    // One pass is enough, since a pattern that's the last in a tie stays so as others go.
     invariant every other in id..is_candidate.size {
       if is_candidate[other] and not is_removed[other] {
         ties.any(tie => is_last_in(tie, other, is_removed))
@@ -66,29 +67,7 @@ fn positions_by_id(ties: [Tie], id_count: Size) -> List<List<Size>> {
 
   var positions = List.filled(id_count, List<Size>())
   for at, tie in ties {
-    invariant positions.size == id_count
-    invariant every id, found in positions {
-      every k in found { k < ties.size and ties[k].has(id) }
-    }
-
-    invariant every k in 0..at {
-      every id in ties[k] { positions[id].has(k) }
-    }
-
-    for done, member in tie {
-      invariant positions.size == id_count
-      invariant every id, found in positions {
-        every k in found { k < ties.size and ties[k].has(id) }
-      }
-
-      invariant every k in 0..at {
-        every id in ties[k] { positions[id].has(k) }
-      }
-
-      invariant every id in tie[..done] { positions[id].has(at) }
-
-      positions[member].push(at)
-    }
+    for member in tie { positions[member].push(at) }
   }
 
   positions

@@ -31,6 +31,18 @@ pub fn run(inputs: Inputs) -> Findings {
     }
   }
 
+  // No other pattern is called untested, unless it has no digit where a listed word could break.
+  claim result.coverage == coverage.measure(inputs.matcher, inputs.words, inputs.margins)
+
+  // A tested pattern that isn't redundant beats all the others that stay, in some word.
+  claim every id, is_redundant in result.is_redundant {
+    if not is_redundant and result.coverage.get(id) is some(:tested(_, _)) {
+      any word in inputs.words + inputs.exceptions.words {
+        redundancy.wins_in(inputs.matcher.patterns, result.is_redundant, id, word, inputs.margins)
+      }
+    }
+  }
+
   // An exception is needless just when it's replaced, or the patterns give the same breaks.
   claim pruning.has_right_needs(inputs, result)
 
@@ -58,6 +70,7 @@ pub fn run(inputs: Inputs) -> Findings {
 fn left_to_patterns(exceptions: [Word], needs: [Need]) -> List<Word> {
   require needs.size == exceptions.size
 
+  claim every word in result { exceptions.has(word) }
   claim every id, exception in exceptions {
     if needs[id] is :same_as_patterns { result.has(exception) }
   }

@@ -42,6 +42,19 @@ pub spec fn wins_alone(
   }
 }
 
+pub spec fn wins_in(
+  patterns: [Pattern],
+  is_removed: [Bool],
+  id: Int,
+  word: Word,
+  margins: Margins,
+) -> Bool {
+  any gap in 0..=word.letters.size {
+    margins.allow(word.letters.size, gap)
+      and wins_alone(patterns, is_removed, id, word.letters, gap)
+  }
+}
+
 pub spec fn reaches(pattern: Pattern, letters: [Char], gap: Int, least: Digit) -> Bool {
   any digit: Digit { digit >= least and supplies(pattern, letters, gap, digit) }
 }
@@ -67,12 +80,7 @@ pub fn find(matcher: Matcher, words: [Word], margins: Margins, is_candidate: [Bo
   // None is overlooked.
   claim every id, is_redundant in result {
     if is_candidate[id] and not is_redundant {
-      any word in words {
-        any gap in 0..=word.letters.size {
-          margins.allow(word.letters.size, gap)
-            and wins_alone(matcher.patterns, result, id, word.letters, gap)
-        }
-      }
+      any word in words { wins_in(matcher.patterns, result, id, word, margins) }
     }
   }
 

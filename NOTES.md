@@ -18,3 +18,19 @@
 4. Removing all the redundant patterns, together, leaves every listed word's breaks unchanged.
 5. Removing the needless exceptions as well changes the breaks of no listed or excepted word.
 6. A pattern that matches no listed word is reported as untested, and never as redundant.
+
+## Other rules
+- Patterns and words are compared in Unicode's composed form (NFC), lowercased a letter at a time.
+  No language's own casing applies, so write Turkish or Greek words in lower case.
+- A word has only letters, combining marks, apostrophes and zero-width joiners between its hyphens,
+  so that a list that marks its breaks with `·` or `=` is refused and not misread.
+- The first malformed entry stops the audit, with its file and line. An empty file is valid.
+- A 0 in a pattern is the same as no digit.
+- Repeated patterns all apply. A word that's listed twice is audited and counted twice.
+- The last exception for a word applies. Those in the pattern file come before the exception file's.
+- A pattern's win in a listed word keeps it from being redundant, even if an exception overrides
+  that word.
+- A pattern isn't redundant if a needless exception's word relies on it, even an unlisted word. The
+  report says to move such a word to the list, so that later audits protect it too.
+- Findings are in the order of their files, but the responsible patterns come worst first. Empty
+  sections are left out.

@@ -147,3 +147,14 @@ test "a reader that goes away ends the tool with 141" with scenarios {
     expect process.wait_for_exit(1m) == 141
   })
 }
+
+const readme: [u8] = embed "../README.md"
+const example: [(Str, [u8])] = embed "../example/"
+
+test "the example prints what the README shows" with scenarios {
+  with_files("", "", () => {
+    for (name, contents) in example { write_file(name, contents) }
+    run = run_command("patterns.txt words.txt exceptions.txt")
+    expect run.exit_code == 1 and readme.contains("```\n{run.stdout}```")
+  })
+}

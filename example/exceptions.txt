@@ -1,0 +1,2 @@
+ex-am-ple
+pres-ent

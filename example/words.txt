@@ -1,0 +1,5 @@
+hy-phen-ation
+ta-ble
+ex-am-ple
+pa-per
+pres-ent

@@ -26,6 +26,7 @@ pub fn Verdict.is_break(self) -> Bool { @digit % 2 == 1 }
 pub spec fn Verdict.is_right(self, patterns: [Pattern], letters: [Char], gap: Int) -> Bool {
   is_highest(patterns, letters, gap, @digit)
     and (@digit == 0) == @winners.is_empty()
+    and @winners.all_distinct(id => id)
     and every id in @winners {
       id < patterns.size and supplies(patterns[id], letters, gap, @digit)
     }
@@ -166,6 +167,7 @@ pub fn Matcher.verdicts(self, letters: [Char]) -> List<Verdict> {
       }
     }
 
+    invariant every verdict in verdicts { verdict.winners.all_distinct(id => id) }
     invariant every seen in votes[..done] {
       seen.digit < verdicts[seen.gap].digit
         or (seen.digit == verdicts[seen.gap].digit and verdicts[seen.gap].winners.has(seen.id))

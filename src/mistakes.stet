@@ -24,7 +24,13 @@ pub fn find(
           != word.breaks.has(gap))
   }
 
+  claim every mistake in result { margins.allow(word.letters.size, mistake.gap) }
   claim every mistake in result { (mistake.kind is :missed) == word.breaks.has(mistake.gap) }
+
+  // Each is listed once, from left to right.
+  claim every later, mistake in result {
+    every earlier in 0..later { result[earlier].gap < mistake.gap }
+  }
 
   // Every blamed pattern really supplies the winning digit at that gap, and isn't blamed for what
   // an exception did.

@@ -1,5 +1,6 @@
 // Runs every check over the inputs, and gathers the findings.
 import ./coverage { Coverage }
+import ./culprits { Culprit }
 import ./entries { Word }
 import ./exceptions { Exceptions, Need }
 import ./margins { Margins }
@@ -13,6 +14,7 @@ pub data Inputs { matcher: Matcher, exceptions: Exceptions, words: List<Word>, m
 
 pub data Findings {
   mistakes: List<List<Mistake>>,  // for each listed word
+  culprits: List<Culprit>,        // worst first
   needs: List<Need>,              // for each exception
   coverage: List<Coverage>,       // for each pattern
   is_redundant: List<Bool>,       // for each pattern
@@ -23,6 +25,10 @@ pub fn run(inputs: Inputs) -> Findings {
   claim every index, word in inputs.words {
     result.mistakes[index] == mistakes.find(inputs.matcher, inputs.exceptions, inputs.margins, word)
   }
+
+  // The patterns responsible are just those that the mistakes blame, with their counts, worst
+  // first.
+  claim culprits.is_ranking(result.culprits, result.mistakes)
 
   // A pattern that matches no listed word is untested, and never redundant.
   claim every id, pattern in inputs.matcher.patterns {
@@ -50,6 +56,7 @@ pub fn run(inputs: Inputs) -> Findings {
   claim pruning.is_safe(inputs, result)
 
   Inputs { matcher, exceptions, words, margins } = inputs
+  found = words.map(word => mistakes.find(matcher, exceptions, margins, word))
   needs = List.filled_by(exceptions.words.size, id => exceptions.need(id, matcher, margins))
   covered = coverage.measure(matcher, words, margins)
   is_tested = covered.map(each => each is :tested(_, _))
@@ -57,7 +64,8 @@ pub fn run(inputs: Inputs) -> Findings {
   // Once a needless exception is removed its word relies on the patterns, even if it isn't listed.
   protected = words + left_to_patterns(exceptions.words, needs)
   findings = Findings {
-    mistakes: words.map(word => mistakes.find(matcher, exceptions, margins, word)),
+    culprits: culprits.rank(found),
+    mistakes: found,
     needs,
     coverage: covered,
     is_redundant: redundancy.find(matcher, protected, margins, is_tested),
@@ -84,25 +92,3 @@ fn left_to_patterns(exceptions: [Word], needs: [Need]) -> List<Word> {
 }
 
 pub fn Findings.faulty_word_count(self) -> Int { @mistakes.count(found => not found.is_empty()) }
-
-// How many mistakes a pattern is blamed for.
-pub data Culprit { id: Size, wrong: Int = 0, missed: Int = 0 }
-
-// Returns the blamed patterns, worst first.
-pub fn Findings.culprits(self) -> List<Culprit> {
-  var by_id = Map<Size, Culprit>()
-  for found in @mistakes {
-    for mistake in found {
-      :patterns(verdict) = mistake.cause else continue
-      for id in verdict.winners {
-        edit culprit = by_id.get_or_insert(id, Culprit { id })
-        match mistake.kind {
-          :wrong => culprit.wrong += 1
-          :missed => culprit.missed += 1
-        }
-      }
-    }
-  }
-
-  by_id.values().sorted_by(culprit => (-(culprit.wrong + culprit.missed), culprit.id))
-}

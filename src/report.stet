@@ -73,7 +73,7 @@ fn mistake_lines(inputs: Inputs, findings: Findings, kind: Kind) -> List<Text> {
 }
 
 fn culprit_lines(inputs: Inputs, findings: Findings) -> List<Text> {
-  findings.culprits().map(culprit => {
+  findings.culprits.map(culprit => {
     pattern = inputs.matcher.patterns[culprit.id]
     counts = "{culprit.wrong.with_commas()} wrong, {culprit.missed.with_commas()} missed"
     finding(pattern.place, pattern.text, counts)

@@ -18,6 +18,34 @@ pub spec fn is_tested_by(pattern: Pattern, word: Word, margins: Margins) -> Bool
 pub spec fn Coverage.is_right(self, pattern: Pattern, words: [Word], margins: Margins) -> Bool {
   (self is not :unmatched) == words.any(word => matches(pattern, word.letters))
     and (self is :tested(_, _)) == words.any(word => is_tested_by(pattern, word, margins))
+    and @names_first_test(pattern, words, margins)
+}
+
+// The pattern has a digit at the recorded word and gap, and no earlier word tests it.
+pub spec fn Coverage.names_first_test(
+  self,
+  pattern: Pattern,
+  words: [Word],
+  margins: Margins,
+) -> Bool {
+  :tested(index, gap) = self else return true
+  words.get(index) is some(word)
+    and margins.allow(word.letters.size, gap)
+    and has_digit(pattern, word.letters, gap)
+    and every earlier in 0..index { not is_tested_by(pattern, words[earlier], margins) }
+}
+
+spec fn Coverage.names_digit(
+  self,
+  pattern: Pattern,
+  index: Int,
+  word: Word,
+  margins: Margins,
+) -> Bool {
+  self is :tested(named, gap)
+    and named == index
+    and margins.allow(word.letters.size, gap)
+    and has_digit(pattern, word.letters, gap)
 }
 
 // Returns the coverage of each pattern.
@@ -69,8 +97,8 @@ fn note_digits(
   require coverage.size == matcher.patterns.size
 
   claim every id, pattern in matcher.patterns {
-    if is_tested_by(pattern, word, margins) {
-      coverage[id] is :tested(_, _)
+    if (old coverage)[id] is not :tested(_, _) and is_tested_by(pattern, word, margins) {
+      coverage[id].names_digit(pattern, index, word, margins)
     } else {
       coverage[id] == (old coverage)[id]
     }
@@ -79,8 +107,11 @@ fn note_digits(
   votes = matcher.votes(word.letters)
   for done, vote in votes {
     invariant every id, before in old coverage {
-      if votes[..done].any(seen => seen.id == id and margins.allow(word.letters.size, seen.gap)) {
-        coverage[id] is :tested(_, _)
+      if before is not :tested(_, _)
+          and votes[..done].any(
+            seen => seen.id == id and margins.allow(word.letters.size, seen.gap)
+          ) {
+        coverage[id].names_digit(matcher.patterns[id], index, word, margins)
       } else {
         coverage[id] == before
       }

@@ -2,6 +2,7 @@
 import ./coverage { Coverage }
 import ./culprits { Culprit }
 import ./entries { Word }
+import ./examples { Example }
 import ./exceptions { Exceptions, Need }
 import ./margins { Margins }
 import ./matcher { Matcher }
@@ -18,6 +19,7 @@ pub data Findings {
   needs: List<Need>,              // for each exception
   coverage: List<Coverage>,       // for each pattern
   is_redundant: List<Bool>,       // for each pattern
+  examples: List<Example?>,       // for each pattern, if it's redundant
 }
 
 pub fn run(inputs: Inputs) -> Findings {
@@ -39,6 +41,26 @@ pub fn run(inputs: Inputs) -> Findings {
 
   // No other pattern is called untested, unless it has no digit where a listed word could break.
   claim result.coverage == coverage.measure(inputs.matcher, inputs.words, inputs.margins)
+
+  // A redundant pattern is tested, and wherever it has a digit, one that stays has one as high.
+  claim result.is_redundant.size == inputs.matcher.patterns.size
+  claim every id, is_redundant in result.is_redundant {
+    if is_redundant { result.coverage.get(id) is some(:tested(_, _)) }
+  }
+
+  claim every word in inputs.words {
+    redundancy.keeps_winners(inputs.matcher.patterns, result.is_redundant, word, inputs.margins)
+  }
+
+  // Just the redundant patterns have an example, and each example is true.
+  claim result.examples.map(example => example is not none) == result.is_redundant
+  claim every id, pattern in inputs.matcher.patterns {
+    if result.examples.get(id) is some(some(example)) {
+      example.is_right(
+        pattern, inputs.matcher.patterns, result.is_redundant, inputs.words, inputs.margins,
+      )
+    }
+  }
 
   // A tested pattern that isn't redundant beats all the others that stay, in some word.
   claim every id, is_redundant in result.is_redundant {
@@ -63,12 +85,14 @@ pub fn run(inputs: Inputs) -> Findings {
 
   // Once a needless exception is removed its word relies on the patterns, even if it isn't listed.
   protected = words + left_to_patterns(exceptions.words, needs)
+  redundant = redundancy.find(matcher, protected, margins, is_tested)
   findings = Findings {
     culprits: culprits.rank(found),
     mistakes: found,
     needs,
+    examples: examples.find(matcher, words, covered, redundant, proof_only(margins)),
     coverage: covered,
-    is_redundant: redundancy.find(matcher, protected, margins, is_tested),
+    is_redundant: redundant,
   }
 
   proof pruning.safe_if_protected(inputs, findings)

@@ -96,6 +96,14 @@ test "a redundant pattern is shown with one that outdoes it and stays" with scen
   })
 }
 
+test "an example is from the first word that tests the pattern, outside the margins"
+    with scenarios {
+  with_files("a1\na2b", "abc abab cab", () => {
+    line = "p:1: a1  always overruled or tied, as at aba|b by 2 from a2b (p:2)\n"
+    expect run_command("p w --left-min 2").stdout.contains(line)
+  })
+}
+
 test "a pattern isn't redundant if it's what makes an exception needless" with scenarios {
   with_files("a1 a2b", "ab", () => {
     write_file("needless", "a-c")

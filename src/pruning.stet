@@ -2,7 +2,7 @@
 import ./audit { Findings, Inputs }
 import ./entries { Pattern, Word }
 import ./meaning { allows_break, exception_for, gets_break }
-import ./redundancy { keeps_winner }
+import ./redundancy { keeps_winner, keeps_winners }
 
 // What's left in the files after a caretaker has edited them.
 pub data Kept { patterns: List<Pattern>, exceptions: List<Word> }
@@ -51,11 +51,7 @@ pub spec fn Kept.breaks_alike(self, inputs: Inputs, word: Word) -> Bool {
 pub spec fn is_protected(inputs: Inputs, findings: Findings, word: Word) -> Bool {
   (exception_for(inputs.exceptions.words, word.letters) is some(id)
       and findings.needs.get(id) == :needed)
-    or every gap in 0..=word.letters.size {
-      if inputs.margins.allow(word.letters.size, gap) {
-        keeps_winner(inputs.matcher.patterns, findings.is_redundant, word.letters, gap)
-      }
-    }
+    or keeps_winners(inputs.matcher.patterns, findings.is_redundant, word, inputs.margins)
 }
 
 pub spec fn has_right_needs(inputs: Inputs, findings: Findings) -> Bool {

@@ -23,6 +23,19 @@ pub spec fn keeps_winner(
   }
 }
 
+pub spec fn keeps_winners(
+  patterns: [Pattern],
+  is_removed: [Bool],
+  word: Word,
+  margins: Margins,
+) -> Bool {
+  every gap in 0..=word.letters.size {
+    if margins.allow(word.letters.size, gap) {
+      keeps_winner(patterns, is_removed, word.letters, gap)
+    }
+  }
+}
+
 // The pattern puts a higher digit at the gap than any other pattern that stays.
 pub spec fn wins_alone(
   patterns: [Pattern],
@@ -69,13 +82,7 @@ pub fn find(matcher: Matcher, words: [Word], margins: Margins, is_candidate: [Bo
     if is_redundant { is_candidate[id] }
   }
 
-  claim every word in words {
-    every gap in 0..=word.letters.size {
-      if margins.allow(word.letters.size, gap) {
-        keeps_winner(matcher.patterns, result, word.letters, gap)
-      }
-    }
-  }
+  claim every word in words { keeps_winners(matcher.patterns, result, word, margins) }
 
   // None is overlooked.
   claim every id, is_redundant in result {

@@ -103,13 +103,9 @@ fn needless_lines(inputs: Inputs, findings: Findings) -> List<Text> {
 fn redundant_lines(inputs: Inputs, findings: Findings) -> List<Text> {
   var lines = List<Text>()
   for id, pattern in inputs.matcher.patterns {
-    if not findings.is_redundant[id] { continue }
-    :tested(index, gap) = findings.coverage[id] else panic("only a tested pattern is redundant")
-    word = inputs.words[index]
-    verdicts = inputs.matcher.verdicts(word.letters)
-    winners = verdicts[gap].winners.filter(winner => not findings.is_redundant[winner])
-    rivals = explain_verdict(inputs, Verdict { digit: verdicts[gap].digit, winners })
-    remark = "always overruled or tied, as at {marked(word, gap)} by {rivals}"
+    example = findings.examples[id] else continue
+    gap = marked(inputs.words[example.word], example.gap)
+    remark = "always overruled or tied, as at {gap} by {explain_verdict(inputs, example.rivals)}"
     lines.push(finding(pattern.place, pattern.text, remark))
   }
 

@@ -6,7 +6,7 @@ import ./examples { Example }
 import ./exceptions { Exceptions, Need }
 import ./margins { Margins }
 import ./matcher { Matcher }
-import ./meaning { matches }
+import ./meaning { always_tie, matches }
 import ./mistakes { Mistake }
 import ./pruning
 import ./redundancy
@@ -62,12 +62,26 @@ pub fn run(inputs: Inputs) -> Findings {
     }
   }
 
-  // A tested pattern that isn't redundant beats all the others that stay, in some word.
+  // A tested pattern stays only if, in a listed word or a needless exception's, it beats all the
+  // earlier patterns and all the later ones that stay.
   claim every id, is_redundant in result.is_redundant {
     if not is_redundant and result.coverage.get(id) is some(:tested(_, _)) {
       any word in inputs.words + inputs.exceptions.words {
-        redundancy.wins_in(inputs.matcher.patterns, result.is_redundant, id, word, inputs.margins)
+        (inputs.words.has(word) or is_left_to_patterns(inputs.exceptions.words, result.needs, word))
+          and redundancy.wins_in(
+            inputs.matcher.patterns, result.is_redundant, id, word, inputs.margins,
+          )
       }
+    }
+  }
+
+  // Of two tested patterns that always tie, the later is redundant.
+  claim every later, pattern in inputs.matcher.patterns {
+    if result.coverage.get(later) is some(:tested(_, _))
+        and inputs.matcher.patterns[..later].any(
+          earlier => always_tie(earlier, pattern, inputs.words + inputs.exceptions.words)
+        ) {
+      result.is_redundant[later]
     }
   }
 
@@ -99,10 +113,14 @@ pub fn run(inputs: Inputs) -> Findings {
   findings
 }
 
+pub spec fn is_left_to_patterns(exceptions: [Word], needs: [Need], word: Word) -> Bool {
+  any id, exception in exceptions { exception == word and needs.get(id) == :same_as_patterns }
+}
+
 fn left_to_patterns(exceptions: [Word], needs: [Need]) -> List<Word> {
   require needs.size == exceptions.size
 
-  claim every word in result { exceptions.has(word) }
+  claim every word in result { is_left_to_patterns(exceptions, needs, word) }
   claim every id, exception in exceptions {
     if needs[id] is :same_as_patterns { result.has(exception) }
   }

@@ -26,6 +26,17 @@ pub spec fn has_digit(pattern: Pattern, letters: [Char], gap: Int) -> Bool {
   any digit: Digit { supplies(pattern, letters, gap, digit) }
 }
 
+// In each of the words, the two patterns put the same digits at the same gaps.
+pub spec fn always_tie(first: Pattern, second: Pattern, words: [Word]) -> Bool {
+  every word in words {
+    every gap in 0..=word.letters.size {
+      every digit: Digit {
+        supplies(first, word.letters, gap, digit) == supplies(second, word.letters, gap, digit)
+      }
+    }
+  }
+}
+
 // No pattern puts a higher digit at the gap.
 pub spec fn is_highest(patterns: [Pattern], letters: [Char], gap: Int, digit: Digit) -> Bool {
   every pattern in patterns {

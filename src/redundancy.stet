@@ -36,7 +36,8 @@ pub spec fn keeps_winners(
   }
 }
 
-// The pattern puts a higher digit at the gap than any other pattern that stays.
+// The pattern puts a higher digit at the gap than any earlier pattern, and any later one that
+// stays.
 pub spec fn wins_alone(
   patterns: [Pattern],
   is_removed: [Bool],
@@ -49,7 +50,7 @@ pub spec fn wins_alone(
       and supplies(pattern, letters, gap, digit)
       and every rival_id, rival in patterns {
         rival_id == id
-          or is_removed.get(rival_id) == true
+          or (rival_id > id and is_removed.get(rival_id) == true)
           or not reaches(rival, letters, gap, digit)
       }
   }
@@ -84,7 +85,7 @@ pub fn find(matcher: Matcher, words: [Word], margins: Margins, is_candidate: [Bo
 
   claim every word in words { keeps_winners(matcher.patterns, result, word, margins) }
 
-  // None is overlooked.
+  // None is overlooked, and none stays in place of an earlier one.
   claim every id, is_redundant in result {
     if is_candidate[id] and not is_redundant {
       any word in words { wins_in(matcher.patterns, result, id, word, margins) }

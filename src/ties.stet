@@ -4,9 +4,11 @@
 // The ids of the patterns that share the win at some gap. There may be just one.
 pub type Tie = List<Size>
 
-pub spec fn is_last_in(tie: [Size], id: Int, is_removed: [Bool]) -> Bool {
-  tie.any(member => member == id)
-    and every member in tie { member == id or is_removed.get(member) == true }
+// The id is the first in the tie, and all the others are removed.
+pub spec fn is_kept_for(tie: [Size], id: Int, is_removed: [Bool]) -> Bool {
+  tie.any(member => member == id) and every member in tie {
+    member == id or (member > id and is_removed.get(member) == true)
+  }
 }
 
 // Says which candidates to remove. Where there's a choice, the higher id goes.
@@ -20,10 +22,10 @@ pub fn choose_removals(ties: [Tie], is_candidate: [Bool]) -> List<Bool> {
     if is_removed { is_candidate[id] }
   }
 
-  // Every tie keeps a member, and no further candidate could go.
+  // Every tie keeps a member, and a candidate stays only for a tie that has no earlier member.
   claim every tie in ties { tie.any(id => not result[id]) }
   claim every id, is_removed in result {
-    if is_candidate[id] and not is_removed { ties.any(tie => is_last_in(tie, id, result)) }
+    if is_candidate[id] and not is_removed { ties.any(tie => is_kept_for(tie, id, result)) }
   }
 
   positions = positions_by_id(ties, is_candidate.size)
@@ -35,10 +37,10 @@ pub fn choose_removals(ties: [Tie], is_candidate: [Bool]) -> List<Bool> {
 
     invariant every tie in ties { tie.any(other => not is_removed[other]) }
 
-    // One pass is enough, since a pattern that's the last in a tie stays so as others go.
+    // One pass is enough, since a pattern that's left alone in a tie stays so as others go.
     invariant every other in id..is_candidate.size {
       if is_candidate[other] and not is_removed[other] {
-        ties.any(tie => is_last_in(tie, other, is_removed))
+        ties.any(tie => is_kept_for(tie, other, is_removed))
       }
     }
 

@@ -14,3 +14,7 @@ test "an earlier pattern goes if the one that it ties with has to stay" {
 test "in a ring of ties, each could go alone, but only one does" {
   expect choose_removals([[0, 1], [1, 2], [2, 0]], [true, true, true]) == [false, false, true]
 }
+
+test "the latest pattern goes, even if two earlier ones could have gone in its place" {
+  expect choose_removals([[0, 2], [1, 2]], [true, true, true]) == [false, false, true]
+}

@@ -74,6 +74,14 @@ test "pruning changes the breaks of no listed or excepted word" (sample: Sample)
   for word in words + language.exceptions { expect kept.breaks(word) == language.breaks(word) }
 }
 
+test "needless exceptions can go one at a time, but only if the replaced ones go first" {
+  language = Language { patterns: ["a1"], exceptions: ["ab", "a-b"], left: 1, right: 1 }
+  expect run(inputs_of(language, ["a-b"])).needs == [:replaced(1), :same_as_patterns]
+  expect Language { ..language, exceptions: ["a-b"] }.breaks("ab") == [1]
+  expect Language { ..language, exceptions: [] }.breaks("ab") == [1]
+  expect Language { ..language, exceptions: ["ab"] }.breaks("ab").is_empty()
+}
+
 test "after pruning, only a newly tested pattern can be redundant" (sample: Sample) {
   language = sample.language()
   var words = sample.word_list()

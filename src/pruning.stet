@@ -1,6 +1,7 @@
 // What it means to remove what the audit found, and why that's safe. None of this is ever run.
 import ./audit { Findings, Inputs }
 import ./entries { Pattern, Word }
+import ./exceptions { Need }
 import ./meaning { allows_break, exception_for, gets_break }
 import ./redundancy { keeps_winner, keeps_winners }
 
@@ -16,11 +17,35 @@ pub spec fn is_safe(inputs: Inputs, findings: Findings) -> Bool {
   }
 }
 
-// Any of the redundant patterns were removed, and either none or all of the needless exceptions.
-// Removing just some of those could bring back one that a later one had replaced.
+// Any of the redundant patterns were removed. Of the needless exceptions none went, or all did, or
+// some did as the README advises.
 pub spec fn Kept.follows(self, inputs: Inputs, findings: Findings) -> Bool {
   keeps_patterns(inputs.matcher.patterns, findings.is_redundant, @patterns)
-    and (@exceptions == inputs.exceptions.words or @has_just_needed_exceptions(inputs, findings))
+    and (@exceptions == inputs.exceptions.words
+      or @has_just_needed_exceptions(inputs, findings)
+      or any is_deleted: List<Bool> {
+        is_advised(findings.needs, is_deleted)
+          and @exceptions == remaining(inputs.exceptions.words, is_deleted)
+      })
+}
+
+// Only needless exceptions are deleted, and none without those that it replaced, which would
+// otherwise apply again.
+pub spec fn is_advised(needs: [Need], is_deleted: [Bool]) -> Bool {
+  every id, need in needs {
+    match need {
+      :needed => is_deleted.get(id) != true
+      :same_as_patterns => true
+      :replaced(by) => is_deleted.get(id) == true or is_deleted.get(by) != true
+    }
+  }
+}
+
+// The exceptions that aren't deleted, in their order.
+pub spec fn remaining(words: [Word], is_deleted: [Bool]) -> [Word] {
+  last = words.last() else return []
+  before = remaining(words[..words.size - 1], is_deleted)
+  if is_deleted.get(words.size - 1) == true { before } else { before + [last] }
 }
 
 pub spec fn keeps_patterns(patterns: [Pattern], is_redundant: [Bool], kept: [Pattern]) -> Bool {
@@ -90,6 +115,58 @@ proof fn word_breaks_alike(inputs: Inputs, findings: Findings, kept: Kept, word:
   } by {
     gap_breaks_alike(patterns, findings.is_redundant, kept.patterns, word.letters, gap)
   }
+
+  prove every is_deleted: List<Bool> {
+    if is_advised(findings.needs, is_deleted)
+        and kept.exceptions == remaining(inputs.exceptions.words, is_deleted) {
+      kept.overrides_alike(inputs, findings, word.letters)
+    }
+  } by {
+    advice_revives_nothing(inputs, findings, kept, is_deleted, word.letters)
+  }
+
+  prove kept.overrides_alike(inputs, findings, word.letters)
+}
+
+// The word has the exception that it had, unless it had none or a needless one, and now has none.
+spec fn Kept.overrides_alike(self, inputs: Inputs, findings: Findings, letters: [Char]) -> Bool {
+  now = exception_for(@exceptions, letters)
+  id = exception_for(inputs.exceptions.words, letters) else return now is none
+  at = now else return findings.needs.get(id) == :same_as_patterns
+  @exceptions[at] == inputs.exceptions.words[id]
+}
+
+proof fn advice_revives_nothing(
+  inputs: Inputs,
+  findings: Findings,
+  kept: Kept,
+  is_deleted: [Bool],
+  letters: [Char],
+) {
+  require has_right_needs(inputs, findings), is_advised(findings.needs, is_deleted)
+  require kept.exceptions == remaining(inputs.exceptions.words, is_deleted)
+
+  claim kept.overrides_alike(inputs, findings, letters)
+
+  last_one_stays(inputs.exceptions.words, is_deleted, letters)
+  none_remains(inputs.exceptions.words, is_deleted, letters)
+}
+
+proof fn last_one_stays(words: [Word], is_deleted: [Bool], letters: [Char]) {
+  claim if exception_for(words, letters) is some(id) and is_deleted.get(id) != true {
+    exception_for(remaining(words, is_deleted), letters) is some(at)
+      and remaining(words, is_deleted)[at] == words[id]
+  }
+
+  if words.size > 0 { last_one_stays(words[..words.size - 1], is_deleted, letters) }
+}
+
+proof fn none_remains(words: [Word], is_deleted: [Bool], letters: [Char]) {
+  claim if every id, word in words { word.letters != letters or is_deleted.get(id) == true } {
+    every word in remaining(words, is_deleted) { word.letters != letters }
+  }
+
+  if words.size > 0 { none_remains(words[..words.size - 1], is_deleted, letters) }
 }
 
 proof fn gap_breaks_alike(

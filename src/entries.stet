@@ -2,6 +2,7 @@
 //
 // Gaps are numbered by the letters before them, so gap 2 of "hyphen" is the one in "hy-phen".
 import unicode
+import unicode/forms
 
 pub type Digit = u8 where it <= 9
 
@@ -39,7 +40,19 @@ pub table Malformed | message: Str {
 }
 
 // Patterns and words have to match whatever their case, and however their accents are encoded.
-fn normalized(text: Str) -> Text { unicode.lower_simple(unicode.nfc(text)) }
+fn normalized(text: Str) -> Text {
+  claim forms.is_lower_nfc(utf8_chars(result))
+  claim utf8_chars(result) == forms.lower_nfc(forms.normalize_spec(:nfc, utf8_chars(text)))
+
+  composed = unicode.nfc(text)
+  proof forms.form_matches_spec(:nfc, text)
+  proof unicode.utf8_decodes_to_scalars(composed)
+  proof forms.lower_nfc_matches_spec(utf8_chars(composed))
+  proof unicode.utf8_round_trips_chars(forms.lower_nfc(utf8_chars(composed)))
+
+  // Some letters, such as ǰ, have a composed form only in lower case.
+  unicode.nfc(unicode.lower_simple(composed))
+}
 
 // Reads a pattern such as ".hy3ph".
 pub fn parse_pattern(text: Str, take place: Place) -> Pattern {

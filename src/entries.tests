@@ -28,6 +28,12 @@ test "case and the encoding of accents are ignored, and the spelling is kept" {
   expect parse_word("Ta-ble", here).text == "Ta-ble"
 }
 
+test "a capital matches its small letter, even if only that has a composed form" {
+  expect parse_word("J\u{30c}-a", here).letters == "\u{1f0}a".char_list()
+  expect parse_word("J\u{30c}-a", here).breaks == [1]
+  expect parse_pattern("H\u{331}1", here).letters == "\u{1e96}".char_list()
+}
+
 test "a word may have apostrophes and vowel signs" {
   expect parse_word(each("l'ar-bre", "l’ar-bre", "हिं-दी"), here).breaks.size == 1
 }

@@ -3,6 +3,7 @@
 // Gaps are numbered by the letters before them, so gap 2 of "hyphen" is the one in "hy-phen".
 import unicode
 import unicode/forms
+import ./notation
 
 pub type Digit = u8 where it <= 9
 
@@ -40,9 +41,9 @@ pub table Malformed | message: Str {
 }
 
 // Patterns and words have to match whatever their case, and however their accents are encoded.
-fn normalized(text: Str) -> Text {
-  claim forms.is_lower_nfc(utf8_chars(result))
-  claim utf8_chars(result) == forms.lower_nfc(forms.normalize_spec(:nfc, utf8_chars(text)))
+fn normalized(text: Str) -> List<Char> {
+  claim notation.is_normal_form(result, text)
+  claim forms.is_lower_nfc(result.map(char => Int(u32(char))))
 
   composed = unicode.nfc(text)
   proof forms.form_matches_spec(:nfc, text)
@@ -51,33 +52,52 @@ fn normalized(text: Str) -> Text {
   proof unicode.utf8_round_trips_chars(forms.lower_nfc(utf8_chars(composed)))
 
   // Some letters, such as ǰ, have a composed form only in lower case.
-  unicode.nfc(unicode.lower_simple(composed))
+  unicode.nfc(unicode.lower_simple(composed)).char_list()
 }
 
 // Reads a pattern such as ".hy3ph".
 pub fn parse_pattern(text: Str, take place: Place) -> Pattern {
-  var letters = List<Char>(), digits = List<Digit>(), pending: Digit? = none
-  for char in normalized(text.trim_prefix(".").trim_suffix(".")).chars {
-    if char == '.' { fail Malformed.misplaced_dot }
+  claim succeeds == notation.is_pattern(normalized(text))
+  claim if succeeds { result.text == text and result.place == old place }
+
+  // Each letter, digit and dot is read into the place where it was written.
+  claim if succeeds { notation.is_pattern_as_written(result) }
+
+  chars = normalized(text)
+  var letters = List<Char>(), digits: List<Digit> = [0]
+  for at, char in chars {
+    invariant every seen in 0..at { notation.fits_pattern(chars, seen) }
+    invariant letters == chars[..at].filter(notation.is_pattern_letter)
+    invariant letters.size == notation.pattern_gap(chars, at) and digits.size == letters.size + 1
+    invariant notation.has_digits(chars, at, digits)
+
+    // Only the character just read can be a digit in the open gap, unless a final dot follows it.
+    invariant every seen in 0..at - 1 {
+      if at < chars.size and notation.is_digit(chars[seen]) {
+        notation.pattern_gap(chars, seen) < letters.size
+      }
+    }
+
     if char == '^' or unicode.category(char) is :control { fail Malformed.not_a_pattern }
-    if char.to_digit(10) is some(digit) {
-      if pending is not none { fail Malformed.two_digits }
-      pending = Digit(digit)
+    if char == '.' {
+      if 0 < at < chars.size - 1 { fail Malformed.misplaced_dot }
+    } else if char.to_digit(10) is some(digit) {
+      if at > 0 and chars[at - 1].is_digit() { fail Malformed.two_digits }
+      digits[letters.size] = Digit(digit)
     } else {
-      digits.push(pending.take() else 0)
       letters.push(char)
+      digits.push(0)
     }
   }
 
   if letters.is_empty() { fail Malformed.no_letters }
-  digits.push(pending else 0)
   Pattern {
     text,
     place,
     letters,
     digits,
-    starts_word: text.starts_with("."),
-    ends_word: text.ends_with("."),
+    starts_word: chars.first() == '.',
+    ends_word: chars.last() == '.',
   }
 }
 
@@ -91,10 +111,10 @@ fn is_word_letter(char: Char) -> Bool {
 // Reads a word such as "hy-phen-ation".
 pub fn parse_word(text: Str, take place: Place) -> Word {
   var letters = List<Char>(), breaks = List<Size>()
-  for syllable in normalized(text).split('-') {
+  for syllable in normalized(text).split_where(char => char == '-') {
     if syllable.is_empty() { fail Malformed.misplaced_hyphen }
     if not letters.is_empty() { breaks.push(letters.size) }
-    for char in syllable.chars {
+    for char in syllable {
       if not is_word_letter(char) { fail Malformed.not_a_word }
       letters.push(char)
     }

@@ -10,6 +10,37 @@ test "a pattern has a digit for each gap, and dots tie it to a word's ends" {
   expect last.ends_word and not last.starts_word
 }
 
+// Letters of each width in UTF-8, and ones whose width or count changes as they're normalized.
+table Spelling | written: Str | letter: Char {
+  plain        | "a"          | 'a'
+  capital      | "B"          | 'b'
+  decomposed   | "E\u{301}"   | 'é'
+  kelvin       | "\u{212a}"   | 'k'
+  devanagari   | "क"          | 'क'
+  deseret      | "\u{10400}"  | '\u{10428}'
+}
+
+fn digit_text(digit: Digit?) -> Text { digit.map(value => "{value}") else "" }
+
+test "a pattern reads back as it was written" (
+  starts_word: Bool,
+  lead: Digit?,
+  first: (Spelling, Digit?),
+  rest: List<(Spelling, Digit?)>,
+  ends_word: Bool,
+) {
+  parts = [first] + rest
+  var text = if starts_word { ".{digit_text(lead)}" } else { digit_text(lead) }
+  for (spelling, digit) in parts { text.add("{spelling.written}{digit_text(digit)}") }
+  if ends_word { text.add(".") }
+
+  pattern = parse_pattern(text, here)
+  expect pattern.letters == parts.map(part => part.0.letter)
+  expect pattern.digits[0] == (lead else 0)
+    and pattern.digits[1..] == parts.map(part => part.1 else 0)
+  expect pattern.starts_word == starts_word and pattern.ends_word == ends_word
+}
+
 test "a malformed pattern is refused" {
   expect parse_pattern(each("", ".", "..", "1", ".1."), here) fails :no_letters
   expect parse_pattern(each("a12b", "a00b"), here) fails :two_digits

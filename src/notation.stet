@@ -1,0 +1,60 @@
+// What the characters of an entry mean. The readers' claims are stated with these definitions, and
+// none of them is ever run.
+import unicode
+import unicode/forms
+import ./entries { Digit, Pattern }
+
+// These are the text's characters, composed and in lower case.
+pub spec fn is_normal_form(chars: [Char], text: Str) -> Bool {
+  chars.map(char => Int(u32(char))) == forms.lower_nfc(forms.normalize_spec(:nfc, utf8_chars(text)))
+}
+
+pub spec fn is_digit(char: Char) -> Bool { char is '0'..='9' }
+
+pub spec fn is_pattern_letter(char: Char) -> Bool { not is_digit(char) and char != '.' }
+
+// The number of the gap that a pattern's character stands in.
+pub spec fn pattern_gap(chars: [Char], at: Int) -> Int {
+  require 0 <= at <= chars.size
+
+  chars[..at].count(is_pattern_letter)
+}
+
+pub spec fn fits_pattern(chars: [Char], at: Int) -> Bool {
+  char = chars.get(at) else return false
+  char != '^'
+    and unicode.category(char) is not :control
+    and (char != '.' or at == 0 or at == chars.size - 1)
+    and not (is_digit(char) and at > 0 and is_digit(chars[at - 1]))
+}
+
+pub spec fn is_pattern(chars: [Char]) -> Bool {
+  chars.any(is_pattern_letter) and every at in 0..chars.size { fits_pattern(chars, at) }
+}
+
+// Each digit among the first `end` characters is at its own gap, and the other gaps have 0.
+pub spec fn has_digits(chars: [Char], end: Int, digits: [Digit]) -> Bool {
+  require 0 <= end <= chars.size
+
+  every at in 0..end {
+    if is_digit(chars[at]) {
+      digits.get(pattern_gap(chars, at)) is some(digit) and digit == Int(chars[at]) - Int('0')
+    }
+  }
+    and every gap, digit in digits {
+      digit == 0 or any at in 0..end { is_digit(chars[at]) and pattern_gap(chars, at) == gap }
+    }
+}
+
+pub spec fn spells_pattern(chars: [Char], pattern: Pattern) -> Bool {
+  pattern.letters == chars.filter(is_pattern_letter)
+    and has_digits(chars, chars.size, pattern.digits)
+    and pattern.starts_word == (chars.first() == '.')
+    and pattern.ends_word == (chars.last() == '.')
+}
+
+pub spec fn is_pattern_as_written(pattern: Pattern) -> Bool {
+  any chars: List<Char> {
+    is_normal_form(chars, pattern.text) and is_pattern(chars) and spells_pattern(chars, pattern)
+  }
+}

@@ -102,7 +102,9 @@ pub fn parse_pattern(text: Str, take place: Place) -> Pattern {
 }
 
 // Indic scripts spell words with marks and zero-width joiners as well as letters.
-fn is_word_letter(char: Char) -> Bool {
+pub fn is_word_letter(char: Char) -> Bool {
+  claim if Int(char) < 128 { result == (char is 'a'..='z' | 'A'..='Z' | '\'') }
+
   unicode.is_letter(char)
     or unicode.category(char) is :nonspacing_mark | :spacing_mark
     or char is '\'' | '’' | '\u{200c}' | '\u{200d}'
@@ -110,11 +112,25 @@ fn is_word_letter(char: Char) -> Bool {
 
 // Reads a word such as "hy-phen-ation".
 pub fn parse_word(text: Str, take place: Place) -> Word {
+  claim succeeds == notation.is_word(normalized(text))
+  claim if succeeds { result.text == text and result.place == old place }
+
+  // Each letter and hyphen is read into the place where it was written.
+  claim if succeeds { notation.is_word_as_written(result) }
+
+  chars = normalized(text)
+  if chars.is_empty() { fail Malformed.misplaced_hyphen }
   var letters = List<Char>(), breaks = List<Size>()
-  for syllable in normalized(text).split_where(char => char == '-') {
-    if syllable.is_empty() { fail Malformed.misplaced_hyphen }
-    if not letters.is_empty() { breaks.push(letters.size) }
-    for char in syllable {
+  for at, char in chars {
+    invariant every seen in 0..at { notation.fits_word(chars, seen) }
+    invariant letters == chars[..at].filter(each => each != '-')
+    invariant letters.size == notation.word_gap(chars, at)
+    invariant notation.has_breaks(chars, at, breaks)
+
+    if char == '-' {
+      if at == 0 or at == chars.size - 1 or chars[at - 1] == '-' { fail Malformed.misplaced_hyphen }
+      breaks.push(letters.size)
+    } else {
       if not is_word_letter(char) { fail Malformed.not_a_word }
       letters.push(char)
     }

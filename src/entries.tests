@@ -53,6 +53,22 @@ test "a word's breaks count letters and not bytes" {
   expect word.letters == "éléphant".char_list() and word.breaks == [1, 3]
 }
 
+test "a word reads back as it was written" (first: Spelling, rest: List<(Bool, Spelling)>) {
+  var text = "{first.written}", breaks = List<Size>()
+  for index, (is_break, spelling) in rest {
+    if is_break {
+      text.add("-")
+      breaks.push(index + 1)
+    }
+
+    text.add(spelling.written)
+  }
+
+  word = parse_word(text, here)
+  expect word.letters == [first.letter] + rest.map(part => part.1.letter)
+  expect word.breaks == breaks
+}
+
 test "case and the encoding of accents are ignored, and the spelling is kept" {
   expect parse_word("E\u{301}-té", here).letters == "été".char_list()
   expect parse_pattern("E\u{301}1t", here).letters == "ét".char_list()

@@ -2,7 +2,7 @@
 // none of them is ever run.
 import unicode
 import unicode/forms
-import ./entries { Digit, Pattern }
+import ./entries { Digit, Pattern, Word, is_word_letter }
 
 // These are the text's characters, composed and in lower case.
 pub spec fn is_normal_form(chars: [Char], text: Str) -> Bool {
@@ -56,5 +56,44 @@ pub spec fn spells_pattern(chars: [Char], pattern: Pattern) -> Bool {
 pub spec fn is_pattern_as_written(pattern: Pattern) -> Bool {
   any chars: List<Char> {
     is_normal_form(chars, pattern.text) and is_pattern(chars) and spells_pattern(chars, pattern)
+  }
+}
+
+// The number of the gap that a word's character stands in.
+pub spec fn word_gap(chars: [Char], at: Int) -> Int {
+  require 0 <= at <= chars.size
+
+  chars[..at].count(char => char != '-')
+}
+
+// The character is a letter, or a hyphen between two letters.
+pub spec fn fits_word(chars: [Char], at: Int) -> Bool {
+  char = chars.get(at) else return false
+  if char == '-' { 0 < at < chars.size - 1 and chars[at - 1] != '-' } else { is_word_letter(char) }
+}
+
+pub spec fn is_word(chars: [Char]) -> Bool {
+  chars.size > 0 and every at in 0..chars.size { fits_word(chars, at) }
+}
+
+// The breaks are just the gaps of the hyphens among the first `end` characters.
+pub spec fn has_breaks(chars: [Char], end: Int, breaks: [Size]) -> Bool {
+  require 0 <= end <= chars.size
+
+  every at in 0..end {
+    if chars[at] == '-' { breaks.any(gap => gap == word_gap(chars, at)) }
+  }
+    and every gap in breaks {
+      any at in 0..end { chars[at] == '-' and word_gap(chars, at) == gap }
+    }
+}
+
+pub spec fn spells_word(chars: [Char], word: Word) -> Bool {
+  word.letters == chars.filter(char => char != '-') and has_breaks(chars, chars.size, word.breaks)
+}
+
+pub spec fn is_word_as_written(word: Word) -> Bool {
+  any chars: List<Char> {
+    is_normal_form(chars, word.text) and is_word(chars) and spells_word(chars, word)
   }
 }

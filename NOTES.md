@@ -25,6 +25,7 @@
 - A word has only letters, combining marks, apostrophes and zero-width joiners between its hyphens,
   so that a list that marks its breaks with `·` or `=` is refused and not misread.
 - The first malformed entry stops the audit, with its file and line. An empty file is valid.
+- A line, and so a comment, ends at LF, CR LF or a lone CR.
 - A 0 in a pattern is the same as no digit.
 - Repeated patterns all apply. A word that's listed twice is audited and counted twice.
 - The last exception for a word applies. Those in the pattern file come before the exception file's.

@@ -55,7 +55,10 @@ fn Contents.add(edit self, kind: Kind, token: Token) {
 // Entries outside any group are of the kind `ungrouped`.
 fn parse(file: Str, text: Str, ungrouped: Kind) -> Contents {
   var contents = Contents {}, group = Group.outside
-  for token in tokens(file, text) {
+
+  // A lone CR ends a line too, or the first comment in such a file would hide all that follows.
+  with_line_feeds = text.replace("\r\n", "\n").replace("\r", "\n")
+  for token in tokens(file, with_line_feeds) {
     match (group, token.text) {
       (:outside, `\endinput`) => break
       (:outside, `\patterns`) if ungrouped is :pattern => group = :opening(:pattern, token)

@@ -13,6 +13,52 @@ test "entries are split at whitespace, and keep their line" {
   expect patterns_in(each("", " \n", "% nothing")).is_empty()
 }
 
+test "a lone CR ends a comment and its line" {
+  expect patterns_in("% note\ra1b\rc2d\r") == ["a1b p:2", "c2d p:3"]
+}
+
+table Separator  | text: Str             | line_count: Int {
+  space          | " "                   | 0
+  tab            | "\t"                  | 0
+  no_break_space | "\u{a0}"              | 0
+  lf             | "\n"                  | 1
+  cr_lf          | "\r\n"                | 1
+  cr             | "\r"                  | 1
+  blank_line     | " \n\n "              | 2
+  comment        | "%x1y \\endinput %\n" | 1
+  cr_comment     | " % x1y\r"            | 1
+}
+
+type Run = bare | patterns | exceptions
+
+test "each entry is read once, in order and with its line, however the file is laid out" (
+  runs: List<(Run, List<Separator>)>,
+  is_ended: Bool,
+) {
+  var text = "", line = 1, patterns = List<Text>(), words = List<Text>()
+  for (run, separators) in runs {
+    text.add(match run {
+      :bare => ""
+      :patterns => `\patterns{`
+      :exceptions => `\hyphenation{`
+    })
+
+    for index, separator in separators {
+      entry = "é".repeat(index + 1)  // This is valid as either kind.
+      edit expected = if run is :exceptions { words } else { patterns }
+      expected.push("{entry} p:{line}")
+      text.add("{entry}{separator.text}")
+      line += separator.line_count
+    }
+
+    if run is not :bare { text.add(`}`) }
+  }
+
+  if is_ended { text.add("\\endinput\nx1y") }
+  expect patterns_in(text) == patterns
+  expect parse_patterns("p", text).words.map(word => "{word.text} {word.place}") == words
+}
+
 test "a TeX file may hold both patterns and exceptions" {
   contents = parse_patterns("p", `\patterns{a1b é2}\hyphenation {ta-ble}\endinput 123`)
   expect contents.patterns.map(pattern => pattern.text) == ["a1b", "é2"]

@@ -1,7 +1,10 @@
 // Reads the input files. Each has entries between whitespace, and comments from % to the line's
 // end. As in TeX, entries may be grouped in \patterns{…} or \hyphenation{…}.
+part grouping
+
 import unicode
 import ./entries { Pattern, Place, Word }
+import ./notation { is_pattern_as_written, is_word_as_written }
 
 pub data SyntaxError { place: Place, token: Text, reason: Text }
 
@@ -41,6 +44,10 @@ fn tokens(file: Str, text: Str) -> List<Token> {
   found
 }
 
+pub spec fn Contents.is_as_written(self) -> Bool {
+  @patterns.all(is_pattern_as_written) and @words.all(is_word_as_written)
+}
+
 fn Contents.add(edit self, kind: Kind, token: Token) {
   {
     match kind {
@@ -53,12 +60,33 @@ fn Contents.add(edit self, kind: Kind, token: Token) {
 }
 
 // Entries outside any group are of the kind `ungrouped`.
-fn parse(file: Str, text: Str, ungrouped: Kind) -> Contents {
-  var contents = Contents {}, group = Group.outside
+fn parse_tokens(found: [Token], ungrouped: Kind) -> Contents {
+  // Each entry before \endinput is read once, in order, as the kind that its group says.
+  spec used = found[..found.find_where(token => token.text == `\endinput`) else found.size]
+  claim if succeeds {
+    result.has_just(entries_of(used, ungrouped, :pattern), entries_of(used, ungrouped, :word))
+  }
 
-  // A lone CR ends a line too, or the first comment in such a file would hide all that follows.
-  with_line_feeds = text.replace("\r\n", "\n").replace("\r", "\n")
-  for token in tokens(file, with_line_feeds) {
+  claim if succeeds { result.is_as_written() }
+  claim if succeeds and ungrouped is :word { result.patterns.is_empty() }
+
+  var contents = Contents {}, group = Group.outside
+  for at, token in found {
+    invariant every seen in found[..at] { seen.text != `\endinput` }
+    invariant contents.is_as_written()
+    invariant contents.has_just(
+      entries_of(found[..at], ungrouped, :pattern),
+      entries_of(found[..at], ungrouped, :word),
+    )
+    invariant kind_after(found[..at], ungrouped) == match group {
+      :outside => ungrouped
+      :opening(kind, _) | :inside(kind, _) => kind
+    }
+
+    invariant if ungrouped is :word {
+      contents.patterns.is_empty() and kind_after(found[..at], ungrouped) is :word
+    }
+
     match (group, token.text) {
       (:outside, `\endinput`) => break
       (:outside, `\patterns`) if ungrouped is :pattern => group = :opening(:pattern, token)
@@ -80,7 +108,21 @@ fn parse(file: Str, text: Str, ungrouped: Kind) -> Contents {
   }
 }
 
-pub fn parse_patterns(file: Str, text: Str) -> Contents { parse(file, text, :pattern) }
+fn parse(file: Str, text: Str, ungrouped: Kind) -> Contents {
+  // A lone CR ends a line too, or the first comment in such a file would hide all that follows.
+  with_line_feeds = text.replace("\r\n", "\n").replace("\r", "\n")
+  parse_tokens(tokens(file, with_line_feeds), ungrouped)
+}
+
+pub fn parse_patterns(file: Str, text: Str) -> Contents {
+  claim if succeeds { result.is_as_written() }
+
+  parse(file, text, :pattern)
+}
 
 // Reads a word list or an exception file.
-pub fn parse_words(file: Str, text: Str) -> List<Word> { parse(file, text, :word).words }
+pub fn parse_words(file: Str, text: Str) -> List<Word> {
+  claim if succeeds { result.all(is_word_as_written) }
+
+  parse(file, text, :word).words
+}

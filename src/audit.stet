@@ -6,12 +6,27 @@ import ./examples { Example }
 import ./exceptions { Exceptions, Need }
 import ./margins { Margins }
 import ./matcher { Matcher }
-import ./meaning { always_tie, matches }
+import ./meaning { always_tie, gets_break, matches }
 import ./mistakes { Mistake }
+import ./notation { is_pattern_as_written, is_word_as_written }
 import ./pruning
 import ./redundancy
 
 pub data Inputs { matcher: Matcher, exceptions: Exceptions, words: List<Word>, margins: Margins }
+
+pub spec fn Inputs.is_as_written(self) -> Bool {
+  @matcher.patterns.all(is_pattern_as_written)
+    and @exceptions.words.all(is_word_as_written)
+    and @words.all(is_word_as_written)
+}
+
+pub spec fn Inputs.hyphenates_correctly(self, word: Word) -> Bool {
+  every gap in 0..=word.letters.size {
+    if @margins.allow(word.letters.size, gap) {
+      gets_break(@matcher.patterns, @exceptions.words, word.letters, gap) == word.breaks.has(gap)
+    }
+  }
+}
 
 pub data Findings {
   mistakes: List<List<Mistake>>,  // for each listed word
@@ -26,6 +41,10 @@ pub fn run(inputs: Inputs) -> Findings {
   claim result.mistakes.size == inputs.words.size
   claim every index, word in inputs.words {
     result.mistakes[index] == mistakes.find(inputs.matcher, inputs.exceptions, inputs.margins, word)
+  }
+
+  claim every index, word in inputs.words {
+    result.mistakes[index].is_empty() == inputs.hyphenates_correctly(word)
   }
 
   // The patterns responsible are just those that the mistakes blame, with their counts, worst

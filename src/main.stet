@@ -48,6 +48,16 @@ fn refuse(message: Str) -> u8 {
 }
 
 fn main() -> u8 {
+  // What's audited has each digit, dot and hyphen where it was written.
+  claim before audit.run(audited) { audited.is_as_written() }
+
+  // The exit code says whether every listed word is hyphenated correctly. Bad input gets no report.
+  claim every read_inputs(_) returned audited {
+    result == if audited.words.all(word => audited.hyphenates_correctly(word)) { 0 } else { 1 }
+  }
+
+  claim if read_inputs failed _ { result == 2 and Console.print never called }
+
   options = cli.read<Options>("hyphaudit") catch e { return cli.report(e) }
   inputs = read_inputs(options) catch failure {
     return match failure {

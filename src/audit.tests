@@ -1,27 +1,6 @@
 import ./model { Language }
 import ./report
-import ./samples { SamplePattern, SampleWord, matcher_of, words_of }
-
-type SmallMargin = Int where 1 <= it <= 2
-
-data Sample {
-  patterns: List<SamplePattern>,
-  exceptions: List<SampleWord>,
-  words: List<SampleWord>,
-  left: SmallMargin,
-  right: SmallMargin,
-}
-
-fn Sample.language(self) -> Language {
-  Language {
-    patterns: @patterns.map(pattern => pattern.text()),
-    exceptions: @exceptions.map(word => word.text()),
-    left: @left,
-    right: @right,
-  }
-}
-
-fn Sample.word_list(self) -> List<Text> { @words.map(word => word.text()) }
+import ./samples { Sample, matcher_of, words_of }
 
 fn inputs_of(language: Language, words: [Text]) -> Inputs {
   Inputs {

@@ -1,5 +1,7 @@
 // These tests run the real main on a simulated machine.
 import server/scenarios { CommandResult, run_command, start_command, write_file }
+import ./model_report
+import ./samples { Sample }
 
 // Runs a test's commands with the patterns in the file p, and the words in w.
 fn with_files(patterns: Str, words: Str, scene: fn()) {
@@ -131,6 +133,20 @@ test "each margin hides the gaps at its own end" with scenarios {
     expect run_command("p w --right-min 2").exit_code == 1
     expect run_command("p w --right-min 9223372036854775807").exit_code == 0
     expect run_command("p w --left-min 0").exit_code == 2
+  })
+}
+
+test "the whole report and the exit code are the model's" (sample: Sample) with scenarios {
+  language = sample.language()
+  model = model_report.Audit { language, words: sample.word_list() }
+  with_files(language.patterns.join("\n"), model.words.join("\n"), () => {
+    write_file("e", language.exceptions.join("\n"))
+    run = run_command("p w e --left-min {sample.left} --right-min {sample.right}")
+    expect run.exit_code == if model.words.all(word => model.is_correct(word)) { 0 } else { 1 }
+
+    expected = model.lines()
+    expect run.stdout.lines().size == expected.size
+    for at, line in run.stdout.lines() { expect expected[at].any(choice => choice == line) }
   })
 }
 

@@ -2,6 +2,7 @@
 // overlap, tie and overrule each other.
 import ./entries { Word }
 import ./matcher { Matcher }
+import ./model { Language }
 import ./source
 
 pub type Letter = a | b
@@ -38,6 +39,27 @@ pub fn SampleWord.text(self) -> Text {
 
   text
 }
+
+pub type SmallMargin = Int where 1 <= it <= 2
+
+pub data Sample {
+  patterns: List<SamplePattern>,
+  exceptions: List<SampleWord>,
+  words: List<SampleWord>,
+  left: SmallMargin,
+  right: SmallMargin,
+}
+
+pub fn Sample.language(self) -> Language {
+  Language {
+    patterns: @patterns.map(pattern => pattern.text()),
+    exceptions: @exceptions.map(word => word.text()),
+    left: @left,
+    right: @right,
+  }
+}
+
+pub fn Sample.word_list(self) -> List<Text> { @words.map(word => word.text()) }
 
 pub fn matcher_of(text: Str) -> Matcher { Matcher(source.parse_patterns("p", text).patterns) }
 

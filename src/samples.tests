@@ -40,23 +40,43 @@ pub fn SampleWord.text(self) -> Text {
   text
 }
 
+// A further exception for a word that the sample already has, since two generated words are seldom
+// the same. It has the breaks that the patterns give, but for those at the `flipped` gaps.
+pub data Repeat { word: u8, flipped: List<SmallGap> } where flipped.size <= 2
+
+fn Repeat.text(self, words: [Text], patterns: [Text]) -> Text {
+  letters = model.spelling(words[Int(@word) % words.size])
+  var text = ""
+  for gap in 0..letters.size {
+    is_break = model.winning_digit(patterns, letters, gap) % 2 == 1
+    if gap > 0 and is_break != @flipped.any(each => each == gap) { text.add("-") }
+    text.add(letters[gap..gap + 1])
+  }
+
+  text
+}
+
+pub type SmallGap = Int where 1 <= it <= 6
 pub type SmallMargin = Int where 1 <= it <= 2
 
 pub data Sample {
   patterns: List<SamplePattern>,
   exceptions: List<SampleWord>,
   words: List<SampleWord>,
+  repeats: List<Repeat>,
   left: SmallMargin,
   right: SmallMargin,
 }
 
 pub fn Sample.language(self) -> Language {
-  Language {
-    patterns: @patterns.map(pattern => pattern.text()),
-    exceptions: @exceptions.map(word => word.text()),
-    left: @left,
-    right: @right,
+  patterns = @patterns.map(pattern => pattern.text())
+  var exceptions = @exceptions.map(word => word.text())
+  known = @word_list() + exceptions
+  if not known.is_empty() {
+    exceptions.append(@repeats.map(repeat => repeat.text(known, patterns)))
   }
+
+  Language { patterns, exceptions, left: @left, right: @right }
 }
 
 pub fn Sample.word_list(self) -> List<Text> { @words.map(word => word.text()) }

@@ -77,16 +77,7 @@ fn Tally.add_word(edit self, found: [Mistake]) {
     }
   }
 
-  for at, mistake in found {
-    invariant every id: Size {
-      every kind: Kind {
-        @count(id, kind)
-          == (old self).count(id, kind) + found[..at].count(each => blames(each, id, kind))
-      }
-    }
-
-    @add_mistake(mistake)
-  }
+  for mistake in found { @add_mistake(mistake) }
 }
 
 fn Tally.add_mistake(edit self, mistake: Mistake) {

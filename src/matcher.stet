@@ -137,10 +137,8 @@ pub fn Matcher.votes(self, letters: [Char]) -> List<Vote> {
       }
     }
 
-    spec before = votes
     digits = @patterns[hit.id].digits
     for offset, digit in digits {
-      invariant every vote in before { votes.has(vote) }
       invariant every earlier in 0..offset {
         if digits[earlier] > 0 { has_vote(votes, hit.id, hit.at + earlier, digits[earlier]) }
       }

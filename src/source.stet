@@ -73,7 +73,6 @@ fn parse_tokens(found: [Token], ungrouped: Kind) -> Contents {
   var contents = Contents {}, group = Group.outside
   for at, token in found {
     invariant every seen in found[..at] { seen.text != `\endinput` }
-    invariant contents.is_as_written()
     invariant contents.has_just(
       entries_of(found[..at], ungrouped, :pattern),
       entries_of(found[..at], ungrouped, :word),

@@ -35,6 +35,7 @@ pub fn choose_removals(ties: [Tie], is_candidate: [Bool]) -> List<Bool> {
       if is_gone { is_candidate[other] and other >= id }
     }
 
+    // A pattern goes only while each of its ties has another member left.
     invariant every tie in ties { tie.any(other => not is_removed[other]) }
 
     // One pass is enough, since a pattern that's left alone in a tie stays so as others go.

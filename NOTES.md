@@ -13,11 +13,15 @@
 
 ## Rules that must always hold
 1. At each gap the highest matching digit wins, and only an odd one allows a break.
-2. Every wrong or missed break is reported, and no correct one is.
-3. Every blamed pattern really supplies the winning digit at that gap.
+2. Every wrong or missed break is reported once, and no correct one is.
+3. Every blamed pattern really supplies the winning digit at that gap. The patterns responsible, and
+   their counts, agree with that blame.
 4. Removing all the redundant patterns, together, leaves every listed word's breaks unchanged.
-5. Removing the needless exceptions as well changes the breaks of no listed or excepted word.
+5. Removing the needless exceptions as well changes the breaks of no listed or excepted word. Nor
+   does removing only some, if none goes without those that it replaced.
 6. A pattern that matches no listed word is reported as untested, and never as redundant.
+7. A redundant pattern's example is a gap where it has a digit, and a pattern that stays wins.
+8. Each digit, dot and hyphen is read into the gap where it was written.
 
 ## Other rules
 - Patterns and words are compared in Unicode's composed form (NFC), lowercased a letter at a time.

@@ -52,25 +52,47 @@ start with those marked "replaced". Don't delete untested patterns: the list say
 
 ## What's proved
 
-For any patterns, words and exceptions, once they've been read:
+Reading, once a file has been split at whitespace and braces, and its comments dropped:
+
+- If a file is accepted, each entry before `\endinput` is read once and in order, as a pattern or a
+  word according to its group.
+- An entry is composed (NFC) and lowercased. Each of its letters, digits, dots and hyphens is then
+  read into the place where it stands, and none is added.
+- A pattern or a word is refused just when it's malformed.
+
+The findings, for any patterns, words and exceptions:
 
 - The highest matching digit wins at each gap, and only an odd one allows a break.
-- Every wrong or missed break is found, and no correct one is.
-- The patterns blamed are just those that supply the winning digit at that gap. If an exception
-  applies to the word, it's blamed instead.
-- Removing any or all of the redundant patterns changes the breaks of no listed or excepted word,
-  even if all the needless exceptions go too.
-- No redundant pattern is overlooked: each tested pattern that stays beats all the others that stay,
-  at some gap of a listed or excepted word.
+- Every wrong or missed break is found once, in order, and no correct one is.
+- The patterns blamed are just those that supply the winning digit at that gap, each named once. If
+  an exception applies to the word, it's blamed instead.
+- The patterns responsible are just those that are blamed, each with its true counts of wrong and
+  missed breaks. The highest total comes first, and equal totals are in the file's order.
+- Wherever a redundant pattern has a digit in a listed word, a pattern that stays has one as high.
+  Its example shows such a gap, the winning digit, and just the staying patterns that supply it.
+- Removing any or all of the redundant patterns changes the breaks of no listed or excepted word.
+  Any of the needless exceptions can go too, provided that none goes without those that it replaced.
+- No redundant pattern is overlooked: each tested pattern that stays beats all the earlier patterns,
+  and all the later ones that stay, at some gap of a listed word or a needless exception's word. So
+  of two tested patterns that always tie, the later is redundant.
 - An exception is needless just when a later one replaces it, or the patterns give the same breaks.
-- A pattern that matches no listed word is untested, and never redundant. The only other untested
-  patterns are those with no digit where a listed word could break.
+- A pattern that matches no listed word is untested. The only other untested patterns are those with
+  no digit where a listed word could break. No untested pattern is redundant.
 
-src/meaning.stet defines these terms, and the claims begin in src/audit.stet.
+The exit code of a run that finishes is 2, with no report, if a file is refused. Once the files are
+read, it's 0 if every listed word is hyphenated correctly, and otherwise 1.
+
+src/notation.stet and src/meaning.stet define these terms, and the claims begin in src/main.stet,
+src/source.stet and src/audit.stet. They take Stet's Unicode tables as given.
 
 ## What's only tested
 
-Reading the files, ignoring case, counting each pattern's mistakes, the report's text (including the
-example beside a redundant pattern) and the exit codes. Indexes and sums are checked at run time.
-Tests also compare the audit with a slow model, and test/large.py prunes 25,000 patterns by the
-printed report. A list of 500,000 words takes under 10 seconds and 1 GB.
+- Before the proofs begin: splitting a file, dropping comments and numbering lines; which characters
+  beyond ASCII a word may have; which arrangements of TeX's groups are accepted; and handing each
+  file and margin on the command line to the audit.
+- After they end: the text of the report and of error messages. The command's whole report is
+  compared with a slow model's on generated languages, and test/large.py prunes 25,000 patterns by
+  the printed report.
+
+Nothing proves that a run finishes. Indexes and sums are checked at run time, and a failed check
+stops the program. A list of 500,000 words takes about 10 seconds, and under 1 GB.

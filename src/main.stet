@@ -52,6 +52,7 @@ fn main() -> u8 {
   claim before audit.run(audited) { audited.is_as_written() }
 
   // The exit code says whether every listed word is hyphenated correctly. Bad input gets no report.
+  claim read_inputs called or cli.read failed _
   claim every read_inputs(_) returned audited {
     result == if audited.words.all(word => audited.hyphenates_correctly(word)) { 0 } else { 1 }
   }

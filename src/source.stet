@@ -115,6 +115,11 @@ fn parse(file: Str, text: Str, ungrouped: Kind) -> Contents {
 
 pub fn parse_patterns(file: Str, text: Str) -> Contents {
   claim if succeeds { result.is_as_written() }
+  claim every parse_tokens(_, ungrouped) returned contents {
+    ungrouped is :pattern and succeeds and result == contents
+  }
+
+  claim parse_tokens called
 
   parse(file, text, :pattern)
 }
@@ -122,6 +127,11 @@ pub fn parse_patterns(file: Str, text: Str) -> Contents {
 // Reads a word list or an exception file.
 pub fn parse_words(file: Str, text: Str) -> List<Word> {
   claim if succeeds { result.all(is_word_as_written) }
+  claim every parse_tokens(_, ungrouped) returned contents {
+    ungrouped is :word and succeeds and result == contents.words
+  }
+
+  claim parse_tokens called
 
   parse(file, text, :word).words
 }

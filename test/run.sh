@@ -27,6 +27,17 @@ echo 'crab' >> words
 expect_exit 1 "$PROGRAM" patterns words
 expect_text out 'words:2: crab  at cra|b, 1 from a1b (patterns:1)'
 
+# Runs a command that can write only one block to a file, as if the disk then filled up.
+with_little_room() (
+  trap '' XFSZ
+  ulimit -f 1
+  exec "$@"
+)
+
+yes crab | head -n 100 > many
+expect_exit 3 with_little_room "$PROGRAM" patterns many
+expect_text err "the report couldn't be written"
+
 expect_exit 2 "$PROGRAM" patterns missing
 expect_text err 'no such file or folder'
 

@@ -57,6 +57,13 @@ fn main() -> u8 {
     result == if audited.words.all(word => audited.hyphenates_correctly(word)) { 0 } else { 1 }
   }
 
+  // An audit ends with 0 or 1 only if its whole report was written.
+  claim after read_inputs(_) returned audited {
+    result > 1 or any audit.run(_) returned found {
+      io.write_stdout(report.text(audited, found).bytes) returned _
+    }
+  }
+
   claim if read_inputs failed _ { result == 2 and Console.print never called }
 
   options = cli.read<Options>("hyphaudit") catch e { return cli.report(e) }

@@ -22,6 +22,7 @@
 6. A pattern that matches no listed word is reported as untested, and never as redundant.
 7. A redundant pattern's example is a gap where it has a digit, and a pattern that stays wins.
 8. Each digit, dot and hyphen is read into the gap where it was written.
+9. An audit exits with 0 or 1 only if its whole report was written.
 
 ## Other rules
 - Patterns and words are compared in Unicode's composed form (NFC), lowercased a letter at a time.

@@ -44,7 +44,7 @@ Untested patterns (1)
 - `--left-min` and `--right-min` are the fewest letters before and after a break, 1 by default. Gaps
   nearer the ends are ignored, so every finding, and all that's said below, is about the other gaps.
 - The exit code is 0 if every word is hyphenated correctly, 1 if there's a wrong or missed break,
-  and 2 for bad input.
+  2 for bad input, and 3 if the report couldn't all be written. A closed pipe gives 141.
 
 The redundant patterns can be deleted together, and the needless exceptions with them. Do that
 before you edit other patterns, or audit again. If you delete only some of the needless exceptions,
@@ -80,7 +80,8 @@ The findings, for any patterns, words and exceptions:
   no digit where a listed word could break. No untested pattern is redundant.
 
 The exit code of a run that finishes is 2, with no report, if a file is refused. Once the files are
-read, it's 0 if every listed word is hyphenated correctly, and otherwise 1.
+read, it's 0 if every listed word is hyphenated correctly, and otherwise 1, provided that the whole
+report was written. If it wasn't, the code is 3 or 141.
 
 src/notation.stet and src/meaning.stet define these terms, and the claims begin in src/main.stet,
 src/source.stet and src/audit.stet. They take Stet's Unicode tables as given.

@@ -12,6 +12,8 @@ import ./source
 
 const exit_mistakes_found: u8 = 1
 const exit_bad_input: u8 = 2
+const exit_report_lost: u8 = 3
+const exit_closed_pipe: u8 = 141  // what a shell shows for SIGPIPE
 
 // Audits hyphenation patterns against a list of correctly hyphenated words.
 data Options {
@@ -51,10 +53,16 @@ fn main() -> u8 {
   // What's audited has each digit, dot and hyphen where it was written.
   claim before audit.run(audited) { audited.is_as_written() }
 
-  // The exit code says whether every listed word is hyphenated correctly. Bad input gets no report.
+  // The exit code says whether every listed word is hyphenated correctly, unless the report is
+  // lost.
   claim read_inputs called or cli.read failed _
-  claim every read_inputs(_) returned audited {
-    result == if audited.words.all(word => audited.hyphenates_correctly(word)) { 0 } else { 1 }
+  claim after read_inputs(_) returned audited {
+    is_correct = audited.words.all(word => audited.hyphenates_correctly(word))
+    if io.write_stdout failed _ {
+      result is 3 | 141
+    } else {
+      result == if is_correct { 0 } else { 1 }
+    }
   }
 
   // An audit ends with 0 or 1 only if its whole report was written.
@@ -64,7 +72,10 @@ fn main() -> u8 {
     }
   }
 
-  claim if read_inputs failed _ { result == 2 and Console.print never called }
+  // Bad input gets no report.
+  claim if read_inputs failed _ {
+    result == 2 and Console.print never called and io.write_stdout never called
+  }
 
   options = cli.read<Options>("hyphaudit") catch e { return cli.report(e) }
   inputs = read_inputs(options) catch failure {
@@ -75,6 +86,10 @@ fn main() -> u8 {
   }
 
   findings = audit.run(inputs)
-  Console.print(report.text(inputs, findings))
+  io.write_stdout(report.text(inputs, findings)) catch e {
+    if e.reason is :closed { return exit_closed_pipe }
+    return io.report(exit_report_lost, "hyphaudit: the report couldn't be written: {e.reason}")
+  }
+
   if findings.faulty_word_count() > 0 { exit_mistakes_found } else { 0 }
 }

@@ -13,7 +13,7 @@ pub fn text(inputs: Inputs, findings: Findings) -> Text {
   add_section(edit out, "Needless exceptions", needless_lines(inputs, findings))
   add_section(edit out, "Redundant patterns", redundant_lines(inputs, findings))
   add_section(edit out, "Untested patterns", untested_lines(inputs, findings))
-  out.add(summary(inputs, findings))
+  out.add("{summary(inputs, findings)}\n")
   out
 }
 

@@ -164,6 +164,21 @@ test "bad input gets a message, no report and exit code 2" with scenarios {
   })
 }
 
+test "a pattern applies though a joined file's byte-order mark comes before it" with scenarios {
+  with_files("\u{feff}a1\n\u{feff}a2b\n", "ta-ble a-c", () => {
+    run = run_command("p w")
+    expect run.exit_code == 1
+    expect run.stdout.contains("w:1: ta-ble  at ta|ble, 2 from a2b (p:2)\n")
+  })
+}
+
+test "a pattern with an invisible character is refused, not called untested" with scenarios {
+  with_files("a1\na2b\u{200b}", "ta-ble", () => {
+    expect run_command("p w")
+      == refusal("p:2: a2b\u{200b}: a pattern can't have invisible characters")
+  })
+}
+
 test "a reader that goes away ends the tool with 141" with scenarios {
   with_files("a1b", "a-b", () => {
     process = start_command("p w")

@@ -63,6 +63,13 @@ pub fn parse_pattern(text: Str, take place: Place) -> Pattern {
   // Each letter, digit and dot is read into the place where it was written.
   claim if succeeds { notation.is_pattern_as_written(result) }
 
+  // Nothing that its reader can't see stops a pattern from matching any word at all.
+  claim if succeeds {
+    every letter in result.letters {
+      is_word_letter(letter) or not unicode.is_default_ignorable(letter)
+    }
+  }
+
   chars = normalized(text)
   var letters = List<Char>(), digits: List<Digit> = [0]
   for at, char in chars {

@@ -27,6 +27,9 @@ table Separator  | text: Str             | line_count: Int {
   blank_line     | " \n\n "              | 2
   comment        | "%x1y \\endinput %\n" | 1
   cr_comment     | " % x1y\r"            | 1
+  joined_file    | "\n\u{feff}"          | 1
+  joined_comment | "\n\u{feff}% x1y\n"   | 2
+  joined_empty   | "\n\u{feff}\u{feff}"  | 1
 }
 
 type Run = bare | patterns | exceptions

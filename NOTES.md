@@ -29,6 +29,8 @@
   No language's own casing applies, so write Turkish or Greek words in lower case.
 - A word has only letters, combining marks, apostrophes and zero-width joiners between its hyphens,
   so that a list that marks its breaks with `·` or `=` is refused and not misread.
+- A byte-order mark at the start of any line is skipped, so files can be joined. Any other invisible
+  character is refused in a pattern, unless a word may have it too.
 - The first malformed entry stops the audit, with its file and line. An empty file is valid.
 - A line, and so a comment, ends at LF, CR LF or a lone CR.
 - A 0 in a pattern is the same as no digit.

@@ -36,6 +36,7 @@ pub table Malformed | message: Str {
   two_digits        | "a gap can have only one digit"
   misplaced_dot     | "a dot can only be first or last in a pattern"
   not_a_pattern     | "a pattern can't have control characters or TeX's ^^ escapes"
+  invisible         | "a pattern can't have invisible characters"
   misplaced_hyphen  | "a hyphen has to be between two letters"
   not_a_word        | "a word can have only letters, apostrophes and hyphens"
 }
@@ -63,7 +64,7 @@ pub fn parse_pattern(text: Str, take place: Place) -> Pattern {
   // Each letter, digit and dot is read into the place where it was written.
   claim if succeeds { notation.is_pattern_as_written(result) }
 
-  // Nothing that its reader can't see stops a pattern from matching any word at all.
+  // No invisible character can keep the pattern from ever matching a word.
   claim if succeeds {
     every letter in result.letters {
       is_word_letter(letter) or not unicode.is_default_ignorable(letter)
@@ -86,6 +87,7 @@ pub fn parse_pattern(text: Str, take place: Place) -> Pattern {
     }
 
     if char == '^' or unicode.category(char) is :control { fail Malformed.not_a_pattern }
+    if unicode.is_default_ignorable(char) and not is_word_letter(char) { fail Malformed.invisible }
     if char == '.' {
       if 0 < at < chars.size - 1 { fail Malformed.misplaced_dot }
     } else if char.to_digit(10) is some(digit) {

@@ -46,6 +46,11 @@ test "a malformed pattern is refused" {
   expect parse_pattern(each("a12b", "a00b"), here) fails :two_digits
   expect parse_pattern(each("a.b", "1.a", "a.1", "..a"), here) fails :misplaced_dot
   expect parse_pattern(each("^^e9t", "a\u{1b}b"), here) fails :not_a_pattern
+  expect parse_pattern(each("a\u{feff}1b", "a1\u{ad}b", "\u{200e}a1b"), here) fails :invisible
+}
+
+test "a pattern may have zero-width joiners, as Indic ones do, and visible punctuation" {
+  expect parse_pattern(each("2\u{200d}2", "1\u{200c}1", "8-7", "1·1"), here).letters.size == 1
 }
 
 test "a word's breaks count letters and not bytes" {

@@ -24,6 +24,7 @@ pub spec fn fits_pattern(chars: [Char], at: Int) -> Bool {
   char = chars.get(at) else return false
   char != '^'
     and unicode.category(char) is not :control
+    and (is_word_letter(char) or not unicode.is_default_ignorable(char))
     and (char != '.' or at == 0 or at == chars.size - 1)
     and not (is_digit(char) and at > 0 and is_digit(chars[at - 1]))
 }

@@ -26,8 +26,10 @@ fn Token.error(self, reason: Str) -> SyntaxError {
 // Splits text into entries, commands and braces.
 fn tokens(file: Str, text: Str) -> List<Token> {
   var found = List<Token>()
-  for index, line in text.trim_prefix("\u{feff}").lines() {
-    (code, _) = line.cut('%')
+  for index, line in text.lines() {
+    // Files that were joined leave their byte-order marks at the starts of lines.
+    (_, unmarked) = unicode.split_prefix_where(line, char => char == '\u{feff}')
+    (code, _) = unmarked.cut('%')
     for run in unicode.words(code) {
       var start = 0
       for (at, char) in unicode.char_indices(run) {

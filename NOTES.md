@@ -10,6 +10,23 @@
   between two letters counts. `--left-min` and `--right-min` set margins, as in TeX.
 - **Is a word that's only in the exception file "listed"?** Taken as no, since nobody vouches for
   it. A pattern that matches only such words is untested.
+- **Does the typesetter compose accents (NFC)?** Taken as yes. Patterns that differ only in an
+  accent's encoding then tie, and the later is redundant, though a typesetter that doesn't compose
+  needs both. A pattern for a combining acute doesn't match `é`. Or letters could be compared as
+  written.
+- **Should capitals follow the language's own casing?** Taken as no, so write Turkish or Greek words
+  in lower case. `I` is read as `i` and a final `Σ` as `σ`, which can give false findings.
+- **Should an audit of no words pass?** Taken as yes: "0 of 0 words", and exit code 0. That's also
+  what a list gets if `\endinput` comes first, or a comment does and its lines end only in U+0085,
+  U+2028 or the like. Or an empty list could be refused.
+- **Should entries after `\endinput` get a warning?** Taken as no. So if two TeX files are joined,
+  and the first has one, the second isn't read.
+- **Who's to blame if an exception and the patterns give the same wrong break?** Taken as the
+  exception, which is also needless. The pattern is blamed once the exception is deleted.
+- **May a pattern have a visible character that no word may?** Taken as yes, since real ones have
+  `-` or `·`. It's always untested, and so is a slip such as `a1b,` or a `#` comment. A word with
+  such a character, as Catalan's `l·l`, can't be listed.
+- **Does a comment separate entries?** Taken as yes. TeX would join `a1b%` to the next line.
 
 ## Rules that must always hold
 1. At each gap the highest matching digit wins, and only an odd one allows a break.
@@ -26,7 +43,7 @@
 
 ## Other rules
 - Patterns and words are compared in Unicode's composed form (NFC), lowercased a letter at a time.
-  No language's own casing applies, so write Turkish or Greek words in lower case.
+- A combining mark, an apostrophe or a joiner counts as a letter towards a margin.
 - A word has only letters, combining marks, apostrophes and zero-width joiners between its hyphens,
   so that a list that marks its breaks with `·` or `=` is refused and not misread.
 - A byte-order mark at the start of any line is skipped, so files can be joined. Any other invisible

@@ -40,6 +40,7 @@ Untested patterns (1)
 
 - Files are UTF-8, with entries between whitespace and comments after `%`. TeX's `\patterns{…}`,
   `\hyphenation{…}` and `\endinput` are understood. Other TeX commands and `^^` escapes are refused.
+- Case is ignored, but write Turkish or Greek words in lower case.
 - In a pattern, a dot stands for the word's start or end. In a word, a hyphen marks each break.
 - `--left-min` and `--right-min` are the fewest letters before and after a break, 1 by default. Gaps
   nearer the ends are ignored, so every finding, and all that's said below, is about the other gaps.
@@ -50,6 +51,10 @@ The redundant patterns can be deleted together, and the needless exceptions with
 before you edit other patterns, or audit again. If you delete only some of the needless exceptions,
 start with those marked "replaced". Don't delete untested patterns: the list says nothing about them.
 
+Deleting redundant patterns can change the breaks of words that are neither listed nor excepted.
+The audit also takes every encoding of an accented letter as the same. If your typesetter doesn't,
+keep the patterns that differ only in that.
+
 ## What's proved
 
 Reading, once a file has been split at whitespace and braces, and its comments dropped:
@@ -58,7 +63,8 @@ Reading, once a file has been split at whitespace and braces, and its comments d
   word according to its group.
 - An entry is composed (NFC) and lowercased. Each of its letters, digits, dots and hyphens is then
   read into the place where it stands, and none is added.
-- A pattern or a word is refused just when it's malformed.
+- A pattern or a word is refused just when it's malformed. No pattern is accepted with an invisible
+  character that a word can't have.
 
 The findings, for any patterns, words and exceptions:
 
@@ -88,12 +94,13 @@ src/source.stet and src/audit.stet. They take Stet's Unicode tables as given.
 
 ## What's only tested
 
-- Before the proofs begin: splitting a file, dropping comments and numbering lines; which characters
-  beyond ASCII a word may have; which arrangements of TeX's groups are accepted; and handing each
-  file and margin on the command line to the audit.
+- Before the proofs begin: splitting a file, dropping comments and byte-order marks, and numbering
+  lines; which characters beyond ASCII a word may have; which arrangements of TeX's groups are
+  accepted; and handing each file and margin on the command line to the audit.
 - After they end: the text of the report and of error messages. The command's whole report is
   compared with a slow model's on generated languages, and test/large.py prunes 25,000 patterns by
   the printed report.
 
 Nothing proves that a run finishes. Indexes and sums are checked at run time, and a failed check
-stops the program. A list of 500,000 words takes about 10 seconds, and under 1 GB.
+stops the program. A list of 500,000 words takes about 10 seconds, and from 250 MB if they're all
+correct to about 1 GB if they're all wrong.

@@ -1,32 +1,13 @@
 # Notes
 
 ## Open questions about the spec
-- **Is a pattern redundant if it wins a gap to no effect,** as a 3 over a 1 does, or a 2 over
-  nothing? Taken as no. The spec says "patterns that others always overrule", and nothing overrules
-  this one.
-- **Does a tie count as being overruled?** Taken as yes, provided that one of the tied patterns
-  stays. Where there's a choice, the later one in the file is the redundant one.
-- **How near to a word's ends may it break?** The spec gives no margin, so by default every gap
-  between two letters counts. `--left-min` and `--right-min` set margins, as in TeX.
-- **Is a word that's only in the exception file "listed"?** Taken as no, since nobody vouches for
-  it. A pattern that matches only such words is untested.
 - **Does the typesetter compose accents (NFC)?** Taken as yes. Patterns that differ only in an
   accent's encoding then tie, and the later is redundant, though a typesetter that doesn't compose
   needs both. A pattern for a combining acute doesn't match `é`. Or letters could be compared as
   written.
-- **Should capitals follow the language's own casing?** Taken as no, so write Turkish or Greek words
-  in lower case. `I` is read as `i` and a final `Σ` as `σ`, which can give false findings.
 - **Should an audit of no words pass?** Taken as yes: "0 of 0 words", and exit code 0. That's also
   what a list gets if `\endinput` comes first, or a comment does and its lines end only in U+0085,
   U+2028 or the like. Or an empty list could be refused.
-- **Should entries after `\endinput` get a warning?** Taken as no. So if two TeX files are joined,
-  and the first has one, the second isn't read.
-- **Who's to blame if an exception and the patterns give the same wrong break?** Taken as the
-  exception, which is also needless. The pattern is blamed once the exception is deleted.
-- **May a pattern have a visible character that no word may?** Taken as yes, since real ones have
-  `-` or `·`. It's always untested, and so is a slip such as `a1b,` or a `#` comment. A word with
-  such a character, as Catalan's `l·l`, can't be listed.
-- **Does a comment separate entries?** Taken as yes. TeX would join `a1b%` to the next line.
 
 ## Rules that must always hold
 1. At each gap the highest matching digit wins, and only an odd one allows a break.
@@ -43,16 +24,33 @@
 
 ## Other rules
 - Patterns and words are compared in Unicode's composed form (NFC), lowercased a letter at a time.
+- Capitals don't follow a language's own casing. `I` is read as `i` and a final `Σ` as `σ`, which
+  can give false findings unless Turkish or Greek words are written in lower case.
+- By default every gap between two letters counts. `--left-min` and `--right-min` set margins, as in
+  TeX.
 - A combining mark, an apostrophe or a joiner counts as a letter towards a margin.
 - A word has only letters, combining marks, apostrophes and zero-width joiners between its hyphens,
   so that a list that marks its breaks with `·` or `=` is refused and not misread.
+- A pattern may have a visible character that no word may, since real ones have `-` or `·`. It's
+  always untested, and so is a slip such as `a1b,` or a `#` comment. A word with such a character,
+  as Catalan's `l·l`, can't be listed.
 - A byte-order mark at the start of any line is skipped, so files can be joined. Any other invisible
   character is refused in a pattern, unless a word may have it too.
 - The first malformed entry stops the audit, with its file and line. An empty file is valid.
 - A line, and so a comment, ends at LF, CR LF or a lone CR.
+- A comment separates entries, though TeX would join `a1b%` to the next line.
+- Entries after `\endinput` are ignored without a warning. So if two TeX files are joined, and the
+  first has one, the second isn't read.
 - A 0 in a pattern is the same as no digit.
 - Repeated patterns all apply. A word that's listed twice is audited and counted twice.
 - The last exception for a word applies. Those in the pattern file come before the exception file's.
+- A word that's only an exception isn't listed. A pattern that matches only such words is untested.
+- If an exception and the patterns give the same wrong break, the exception is blamed, and is also
+  needless. The pattern is blamed once the exception is deleted.
+- A pattern that wins a gap isn't redundant even if that has no effect, as with a 3 over a 1, or a 2
+  over nothing.
+- A tie counts as being overruled, provided that one of the tied patterns stays. Where there's a
+  choice, the later one in the file is the redundant one.
 - A pattern's win in a listed word keeps it from being redundant, even if an exception overrides
   that word.
 - A pattern isn't redundant if a needless exception's word relies on it, even an unlisted word. The

@@ -43,8 +43,7 @@ pub table Malformed | message: Str {
 
 // Patterns and words have to match whatever their case, and however their accents are encoded.
 fn normalized(text: Str) -> List<Char> {
-  claim notation.is_normal_form(result, text)
-  claim forms.is_lower_nfc(result.map(char => Int(u32(char))))
+  claim notation.is_lower_case_of(result, text)
 
   composed = unicode.nfc(text)
   proof forms.form_matches_spec(:nfc, text)

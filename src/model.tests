@@ -1,17 +1,18 @@
-// A slow, plain model of the spec. It works on ASCII text as written, and calls none of the
-// program.
+// A slow, plain model of the spec. It compares characters as they're written, apart from case, and
+// calls none of the program.
+import unicode
 
 // The highest digit that the pattern puts at the gap, or none if it doesn't match the word.
 pub fn digit(pattern: Str, word: Str, gap: Int) -> Int? {
-  dotted = ".{spelling(word)}."
+  dotted = spelling(".{word}.")
   var best: Int? = none
   for start in 0..dotted.size {
     var at = start, fits = true, found = 0
-    for byte in pattern.bytes {
-      if byte.is_digit() {
-        if at == gap + 1 { found = Int(byte - '0') }
+    for char in pattern.chars {
+      if char.is_digit() {
+        if at == gap + 1 { found = Int(char) - Int('0') }
       } else {
-        if dotted.get(at) != byte { fits = false }
+        if dotted.get(at) != unicode.lower_char(char) { fits = false }
         at += 1
       }
     }
@@ -26,12 +27,12 @@ pub fn winning_digit(patterns: [Text], word: Str, gap: Int) -> Int {
   patterns.filter_map(pattern => digit(pattern, word, gap)).max() else 0
 }
 
-pub fn spelling(word: Str) -> Text { word.replace("-", "") }
+pub fn spelling(word: Str) -> List<Char> { word.replace("-", "").chars.map(unicode.lower_char) }
 
 pub fn has_hyphen(word: Str, gap: Int) -> Bool {
   var letters = 0
-  for byte in word.bytes {
-    if byte != '-' { letters += 1 } else if letters == gap { return true }
+  for char in word.chars {
+    if char != '-' { letters += 1 } else if letters == gap { return true }
   }
 
   false

@@ -35,7 +35,10 @@ fn section(title: Str, lines: List<Choices>) -> List<Choices> {
   if lines.is_empty() { [] } else { [just("{title} ({lines.size})")] + lines + [just("")] }
 }
 
-fn marked(word: Str, gap: Int) -> Text { "{spelling(word)[..gap]}|{spelling(word)[gap..]}" }
+fn marked(word: Str, gap: Int) -> Text {
+  letters = spelling(word).map(letter => "{letter}")
+  "{letters[..gap].join("")}|{letters[gap..].join("")}"
+}
 
 fn Audit.ids(self) -> List<Int> { List.filled_by(@language.patterns.size, id => Int(id)) }
 

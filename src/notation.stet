@@ -1,12 +1,13 @@
 // What the characters of an entry mean. The readers' claims are stated with these definitions, and
 // none of them is ever run.
 import unicode
-import unicode/forms
 import ./entries { Digit, Pattern, Word, is_word_letter }
 
-// These are the text's characters, composed and in lower case.
-pub spec fn is_normal_form(chars: [Char], text: Str) -> Bool {
-  chars.map(char => Int(u32(char))) == forms.lower_nfc(forms.normalize_spec(:nfc, utf8_chars(text)))
+// These are the text's own characters, one for one, each in lower case. That's what a typesetter
+// compares.
+pub spec fn is_lower_case_of(chars: [Char], text: Str) -> Bool {
+  written = text.chars.remaining()
+  chars.size == written.size and every at, char in written { chars[at] == unicode.lower_char(char) }
 }
 
 pub spec fn is_digit(char: Char) -> Bool { char is '0'..='9' }
@@ -56,7 +57,7 @@ pub spec fn spells_pattern(chars: [Char], pattern: Pattern) -> Bool {
 
 pub spec fn is_pattern_as_written(pattern: Pattern) -> Bool {
   any chars: List<Char> {
-    is_normal_form(chars, pattern.text) and is_pattern(chars) and spells_pattern(chars, pattern)
+    is_lower_case_of(chars, pattern.text) and is_pattern(chars) and spells_pattern(chars, pattern)
   }
 }
 
@@ -95,6 +96,6 @@ pub spec fn spells_word(chars: [Char], word: Word) -> Bool {
 
 pub spec fn is_word_as_written(word: Word) -> Bool {
   any chars: List<Char> {
-    is_normal_form(chars, word.text) and is_word(chars) and spells_word(chars, word)
+    is_lower_case_of(chars, word.text) and is_word(chars) and spells_word(chars, word)
   }
 }

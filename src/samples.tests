@@ -5,7 +5,26 @@ import ./matcher { Matcher }
 import ./model { Language }
 import ./source
 
-pub type Letter = a | b
+pub type Letter = a | b | capital_a | capital_b
+
+// But for the first, each pair is one that some normal form or case mapping would confuse, join,
+// split or swap.
+pub table Alphabet | small: Str         | capitals: Str {
+  ascii            | "ab"               | "AB"
+  oxia_and_tonos   | "\u{1f71}\u{3ac}"  | "\u{1fbb}\u{386}"
+  e_and_acute      | "e\u{301}"         | "E\u{301}"
+  j_and_caron      | "j\u{30c}"         | "J\u{30c}"
+  e_and_accented   | "e\u{e9}"          | "E\u{c9}"
+  two_marks        | "\u{301}\u{323}"   | "\u{301}\u{323}"
+  hangul_jamo      | "\u{1100}\u{1161}" | "\u{1100}\u{1161}"
+  f_and_ligature   | "f\u{fb00}"        | "F\u{fb00}"
+  s_and_sharp_s    | "sß"               | "Sẞ"
+  two_sigmas       | "σς"               | "Σς"
+  i_and_dot        | "i\u{307}"         | "İ\u{307}"
+}
+
+fn Alphabet.spell(self, letter: Letter) -> Char { (@small + @capitals).char_list()[Int(letter)] }
+
 pub type Level = Int where 0 <= it <= 4
 pub type Anchor = free | also_free | start | end | both
 
@@ -17,10 +36,10 @@ pub data SamplePattern {
   third: (Letter, Level)?,
 }
 
-pub fn SamplePattern.text(self) -> Text {
+pub fn SamplePattern.text(self, alphabet: Alphabet) -> Text {
   var text = if @anchor is :start | :both { ".{@lead}" } else { "{@lead}" }
   for part in [some(@first), @second, @third] {
-    if part is some((letter, level)) { text.add("{letter.name}{level}") }
+    if part is some((letter, level)) { text.add("{alphabet.spell(letter)}{level}") }
   }
 
   if @anchor is :end | :both { text.add(".") }
@@ -30,11 +49,11 @@ pub fn SamplePattern.text(self) -> Text {
 // Each letter after the first says whether a hyphen comes before it.
 pub data SampleWord { first: Letter, rest: List<(Bool, Letter)> } where rest.size <= 6
 
-pub fn SampleWord.text(self) -> Text {
-  var text = "{@first.name}"
+pub fn SampleWord.text(self, alphabet: Alphabet) -> Text {
+  var text = "{alphabet.spell(@first)}"
   for (is_break, letter) in @rest {
     if is_break { text.add("-") }
-    text.add(letter.name)
+    text.push_char(alphabet.spell(letter))
   }
 
   text
@@ -45,12 +64,12 @@ pub fn SampleWord.text(self) -> Text {
 pub data Repeat { word: u8, flipped: List<SmallGap> } where flipped.size <= 2
 
 fn Repeat.text(self, words: [Text], patterns: [Text]) -> Text {
-  letters = model.spelling(words[Int(@word) % words.size])
+  word = words[Int(@word) % words.size]
   var text = ""
-  for gap in 0..letters.size {
-    is_break = model.winning_digit(patterns, letters, gap) % 2 == 1
+  for gap, letter in model.spelling(word) {
+    is_break = model.winning_digit(patterns, word, gap) % 2 == 1
     if gap > 0 and is_break != @flipped.any(each => each == gap) { text.add("-") }
-    text.add(letters[gap..gap + 1])
+    text.push_char(letter)
   }
 
   text
@@ -60,6 +79,7 @@ pub type SmallGap = Int where 1 <= it <= 6
 pub type SmallMargin = Int where 1 <= it <= 2
 
 pub data Sample {
+  alphabet: Alphabet,
   patterns: List<SamplePattern>,
   exceptions: List<SampleWord>,
   words: List<SampleWord>,
@@ -69,8 +89,8 @@ pub data Sample {
 }
 
 pub fn Sample.language(self) -> Language {
-  patterns = @patterns.map(pattern => pattern.text())
-  var exceptions = @exceptions.map(word => word.text())
+  patterns = @patterns.map(pattern => pattern.text(@alphabet))
+  var exceptions = @exceptions.map(word => word.text(@alphabet))
   known = @word_list() + exceptions
   if not known.is_empty() {
     exceptions.append(@repeats.map(repeat => repeat.text(known, patterns)))
@@ -79,7 +99,7 @@ pub fn Sample.language(self) -> Language {
   Language { patterns, exceptions, left: @left, right: @right }
 }
 
-pub fn Sample.word_list(self) -> List<Text> { @words.map(word => word.text()) }
+pub fn Sample.word_list(self) -> List<Text> { @words.map(word => word.text(@alphabet)) }
 
 pub fn matcher_of(text: Str) -> Matcher { Matcher(source.parse_patterns("p", text).patterns) }
 

@@ -1,10 +1,6 @@
 # Notes
 
 ## Open questions about the spec
-- **Does the typesetter compose accents (NFC)?** Taken as yes. Patterns that differ only in an
-  accent's encoding then tie, and the later is redundant, though a typesetter that doesn't compose
-  needs both. A pattern for a combining acute doesn't match `é`. Or letters could be compared as
-  written.
 - **Should an audit of no words pass?** Taken as yes: "0 of 0 words", and exit code 0. That's also
   what a list gets if `\endinput` comes first, or a comment does and its lines end only in U+0085,
   U+2028 or the like. Or an empty list could be refused.
@@ -12,9 +8,10 @@
 ## Rules that must always hold
 1. At each gap the highest matching digit wins, and only an odd one allows a break.
 2. Every wrong or missed break is reported once, and no correct one is.
-3. Every blamed pattern really supplies the winning digit at that gap. The patterns responsible, and
-   their counts, agree with that blame.
-4. Removing all the redundant patterns, together, leaves every listed word's breaks unchanged.
+3. Every blamed pattern matches the word as it's written, apart from case, and supplies the winning
+   digit at that gap. The patterns responsible, and their counts, agree with that blame.
+4. Removing all the redundant patterns, together, leaves every listed word's breaks unchanged in a
+   typesetter that compares characters as written, apart from case.
 5. Removing the needless exceptions as well changes the breaks of no listed or excepted word. Nor
    does removing only some, if none goes without those that it replaced.
 6. A pattern that matches no listed word is reported as untested, and never as redundant.
@@ -23,12 +20,16 @@
 9. An audit exits with 0 or 1 only if its whole report was written.
 
 ## Other rules
-- Patterns and words are compared in Unicode's composed form (NFC), lowercased a letter at a time.
+- Case is ignored a character at a time, and nothing is composed or decomposed, before or after. So
+  `É` matches `é`, but `J` with a combining caron doesn't match `ǰ` (U+01F0).
+- An exception in one encoding doesn't apply to a word in another, or replace an exception in another.
+- A word that the report shows with a `|` is lowercased, and otherwise keeps its encoding.
 - Capitals don't follow a language's own casing. `I` is read as `i` and a final `Σ` as `σ`, which
   can give false findings unless Turkish or Greek words are written in lower case.
 - By default every gap between two letters counts. `--left-min` and `--right-min` set margins, as in
   TeX.
-- A combining mark, an apostrophe or a joiner counts as a letter towards a margin.
+- A combining mark, an apostrophe or a joiner is a letter of its own. It has a gap before it, counts
+  towards a margin, and can be matched by a pattern.
 - A word has only letters, combining marks, apostrophes and zero-width joiners between its hyphens,
   so that a list that marks its breaks with `·` or `=` is refused and not misread.
 - A pattern may have a visible character that no word may, since real ones have `-` or `·`. It's

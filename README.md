@@ -40,6 +40,9 @@ Untested patterns (1)
 
 - Files are UTF-8, with entries between whitespace and comments after `%`. TeX's `\patterns{…}`,
   `\hyphenation{…}` and `\endinput` are understood. Other TeX commands and `^^` escapes are refused.
+- Patterns, words and exceptions are compared character by character as they're written, so **encode
+  the list as the typesetter will get its text.** Two encodings of an accented letter are different
+  letters, and a combining mark is a letter of its own.
 - Case is ignored, but write Turkish or Greek words in lower case.
 - In a pattern, a dot stands for the word's start or end. In a word, a hyphen marks each break.
 - `--left-min` and `--right-min` are the fewest letters before and after a break, 1 by default. Gaps
@@ -52,8 +55,7 @@ before you edit other patterns, or audit again. If you delete only some of the n
 start with those marked "replaced". Don't delete untested patterns: the list says nothing about them.
 
 Deleting redundant patterns can change the breaks of words that are neither listed nor excepted.
-The audit also takes every encoding of an accented letter as the same. If your typesetter doesn't,
-keep the patterns that differ only in that.
+That includes a listed word in an encoding that the list doesn't have.
 
 ## What's proved
 
@@ -61,12 +63,12 @@ Reading, once a file has been split at whitespace and braces, and its comments d
 
 - If a file is accepted, each entry before `\endinput` is read once and in order, as a pattern or a
   word according to its group.
-- An entry is composed (NFC) and lowercased. Each of its letters, digits, dots and hyphens is then
-  read into the place where it stands, and none is added.
+- Each character of an entry is lowercased by itself, and is otherwise kept as written. Each letter,
+  digit, dot and hyphen is read into the place where it stands, and none is added.
 - A pattern or a word is refused just when it's malformed. No pattern is accepted with an invisible
   character that a word can't have.
 
-The findings, for any patterns, words and exceptions:
+The findings, for any patterns, words and exceptions, and a typesetter that compares those letters:
 
 - The highest matching digit wins at each gap, and only an odd one allows a break.
 - Every wrong or missed break is found once, in order, and no correct one is.

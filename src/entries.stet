@@ -2,7 +2,6 @@
 //
 // Gaps are numbered by the letters before them, so gap 2 of "hyphen" is the one in "hy-phen".
 import unicode
-import unicode/forms
 import ./notation
 
 pub type Digit = u8 where it <= 9
@@ -41,23 +40,17 @@ pub table Malformed | message: Str {
   not_a_word        | "a word can have only letters, apostrophes and hyphens"
 }
 
-// Patterns and words have to match whatever their case, and however their accents are encoded.
-fn normalized(text: Str) -> List<Char> {
+// Only case is ignored. TeX doesn't compose accents, so each encoding of one needs its own
+// patterns.
+fn lowercased(text: Str) -> List<Char> {
   claim notation.is_lower_case_of(result, text)
 
-  composed = unicode.nfc(text)
-  proof forms.form_matches_spec(:nfc, text)
-  proof unicode.utf8_decodes_to_scalars(composed)
-  proof forms.lower_nfc_matches_spec(utf8_chars(composed))
-  proof unicode.utf8_round_trips_chars(forms.lower_nfc(utf8_chars(composed)))
-
-  // Some letters, such as ǰ, have a composed form only in lower case.
-  unicode.nfc(unicode.lower_simple(composed)).char_list()
+  text.char_list().map(char => unicode.lower_char(char))
 }
 
 // Reads a pattern such as ".hy3ph".
 pub fn parse_pattern(text: Str, take place: Place) -> Pattern {
-  claim succeeds == notation.is_pattern(normalized(text))
+  claim succeeds == notation.is_pattern(lowercased(text))
   claim if succeeds { result.text == text and result.place == old place }
 
   // Each letter, digit and dot is read into the place where it was written.
@@ -70,7 +63,7 @@ pub fn parse_pattern(text: Str, take place: Place) -> Pattern {
     }
   }
 
-  chars = normalized(text)
+  chars = lowercased(text)
   var letters = List<Char>(), digits: List<Digit> = [0]
   for at, char in chars {
     invariant every seen in 0..at { notation.fits_pattern(chars, seen) }
@@ -120,13 +113,13 @@ pub fn is_word_letter(char: Char) -> Bool {
 
 // Reads a word such as "hy-phen-ation".
 pub fn parse_word(text: Str, take place: Place) -> Word {
-  claim succeeds == notation.is_word(normalized(text))
+  claim succeeds == notation.is_word(lowercased(text))
   claim if succeeds { result.text == text and result.place == old place }
 
   // Each letter and hyphen is read into the place where it was written.
   claim if succeeds { notation.is_word_as_written(result) }
 
-  chars = normalized(text)
+  chars = lowercased(text)
   if chars.is_empty() { fail Malformed.misplaced_hyphen }
   var letters = List<Char>(), breaks = List<Size>()
   for at, char in chars {

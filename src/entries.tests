@@ -10,11 +10,14 @@ test "a pattern has a digit for each gap, and dots tie it to a word's ends" {
   expect last.ends_word and not last.starts_word
 }
 
-// Letters of each width in UTF-8, and ones whose width or count changes as they're normalized.
+// Letters of each width in UTF-8, one whose width changes in lower case, and ones that a normal
+// form would change.
 table Spelling | written: Str | letter: Char {
   plain        | "a"          | 'a'
   capital      | "B"          | 'b'
-  decomposed   | "E\u{301}"   | 'é'
+  composed     | "\u{c9}"     | '\u{e9}'
+  combining    | "\u{301}"    | '\u{301}'
+  oxia         | "\u{1fbb}"   | '\u{1f71}'
   kelvin       | "\u{212a}"   | 'k'
   devanagari   | "क"          | 'क'
   deseret      | "\u{10400}"  | '\u{10428}'
@@ -74,16 +77,16 @@ test "a word reads back as it was written" (first: Spelling, rest: List<(Bool, S
   expect word.breaks == breaks
 }
 
-test "case and the encoding of accents are ignored, and the spelling is kept" {
-  expect parse_word("E\u{301}-té", here).letters == "été".char_list()
-  expect parse_pattern("E\u{301}1t", here).letters == "ét".char_list()
+test "case is ignored, but the encoding of accents and the spelling are kept" {
+  expect parse_word("E\u{301}-té", here).letters == "e\u{301}té".char_list()
+  expect parse_pattern("E\u{301}1t", here).letters == "e\u{301}t".char_list()
   expect parse_word("Ta-ble", here).text == "Ta-ble"
 }
 
-test "a capital matches its small letter, even if only that has a composed form" {
-  expect parse_word("J\u{30c}-a", here).letters == "\u{1f0}a".char_list()
-  expect parse_word("J\u{30c}-a", here).breaks == [1]
-  expect parse_pattern("H\u{331}1", here).letters == "\u{1e96}".char_list()
+test "a capital and its mark stay apart, even if the small letter has a composed form" {
+  expect parse_word("J\u{30c}-a", here).letters == "j\u{30c}a".char_list()
+  expect parse_word("J\u{30c}-a", here).breaks == [2]
+  expect parse_pattern("H\u{331}1", here).letters == "h\u{331}".char_list()
 }
 
 test "a word may have apostrophes and vowel signs" {

@@ -247,6 +247,20 @@ test "bad input gets a message, no report and exit code 2" with scenarios {
   })
 }
 
+test "an empty word list is refused" with scenarios {
+  with_files("a1b\n", "", () => {
+    expect run_command("p w") == refusal("w: the word list has no words")
+  })
+}
+
+test "a list that ends before its first word is refused, though there are exceptions"
+    with scenarios {
+  with_files("a1b\n", "% the list\n\\endinput\nta-ble\n", () => {
+    write_file("e", "ta-ble\n")
+    expect run_command("p w e") == refusal("w: the word list has no words")
+  })
+}
+
 test "a pattern applies though a joined file's byte-order mark comes before it" with scenarios {
   with_files("\u{feff}a1\n\u{feff}a2b\n", "ta-ble a-c", () => {
     run = run_command("p w")

@@ -65,6 +65,11 @@ fn main() -> u8 {
     }
   }
 
+  // Nothing passes unless there was a word to audit, and every word was found to be correct.
+  claim result != 0 or cli.read failed _ or any audit.run(audited) returned _ {
+    audited.words.size > 0 and audited.words.all(word => audited.hyphenates_correctly(word))
+  }
+
   // An audit ends with 0 or 1 only if its whole report was written.
   claim after read_inputs(_) returned audited {
     result > 1 or any audit.run(_) returned found {

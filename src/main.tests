@@ -225,6 +225,11 @@ test "the whole report and the exit code are the model's" (sample: Sample) with 
   with_files(language.patterns.join("\n"), model.words.join("\n"), () => {
     write_file("e", language.exceptions.join("\n"))
     run = run_command("p w e --left-min {sample.left} --right-min {sample.right}")
+    if model.words.is_empty() {
+      expect run == refusal("w: the word list has no words")
+      return
+    }
+
     expect run.exit_code == if model.words.all(word => model.is_correct(word)) { 0 } else { 1 }
 
     expected = model.lines()
@@ -258,6 +263,20 @@ test "a list that ends before its first word is refused, though there are except
   with_files("a1b\n", "% the list\n\\endinput\nta-ble\n", () => {
     write_file("e", "ta-ble\n")
     expect run_command("p w e") == refusal("w: the word list has no words")
+  })
+}
+
+test "a list is refused just when no word is read from it, however it's laid out" with scenarios {
+  lead = each("", "\u{feff}", " \r\n\t", "% a-b\n", "% a-b\u{2028}a-b\r", `\hyphenation{}`)
+  word = each("", "a-b")
+  end = each("", "% a-b", `\endinput a-b`)
+  with_files(`a1b \hyphenation{a-b}`, "{lead}{word}{end}", () => {
+    run = run_command("p w")
+    if word.is_empty() {
+      expect run == refusal("w: the word list has no words")
+    } else {
+      expect run.exit_code == 0 and run.stdout.contains("1 of 1 word ")
+    }
   })
 }
 

@@ -1,9 +1,7 @@
 # Notes
 
 ## Open questions about the spec
-- **Should an audit of no words pass?** Taken as yes: "0 of 0 words", and exit code 0. That's also
-  what a list gets if `\endinput` comes first, or a comment does and its lines end only in U+0085,
-  U+2028 or the like. Or an empty list could be refused.
+None.
 
 ## Rules that must always hold
 1. At each gap the highest matching digit wins, and only an odd one allows a break.
@@ -18,6 +16,8 @@
 7. A redundant pattern's example is a gap where it has a digit, and a pattern that stays wins.
 8. Each digit, dot and hyphen is read into the gap where it was written.
 9. An audit exits with 0 or 1 only if its whole report was written.
+10. An audit exits with 0 only if at least one word was audited, and every listed word is hyphenated
+    correctly.
 
 ## Other rules
 - Case is ignored a character at a time, and nothing is composed or decomposed, before or after. So
@@ -37,7 +37,9 @@
   as Catalan's `l·l`, can't be listed.
 - A byte-order mark at the start of any line is skipped, so files can be joined. Any other invisible
   character is refused in a pattern, unless a word may have it too.
-- The first malformed entry stops the audit, with its file and line. An empty file is valid.
+- The first malformed entry stops the audit, with its file and line.
+- A list with no words is refused only after all the files have been read, so a malformed entry, or
+  a file that's missing or can't be read, gets its own message instead.
 - A line, and so a comment, ends at LF, CR LF or a lone CR.
 - A comment separates entries, though TeX would join `a1b%` to the next line.
 - Entries after `\endinput` are ignored without a warning. So if two TeX files are joined, and the

@@ -45,6 +45,8 @@ Untested patterns (1)
   letters, and a combining mark is a letter of its own.
 - Case is ignored, but write Turkish or Greek words in lower case.
 - In a pattern, a dot stands for the word's start or end. In a word, a hyphen marks each break.
+- A word list with no words is refused, even if there are exceptions. The other two files may be
+  empty.
 - `--left-min` and `--right-min` are the fewest letters before and after a break, 1 by default. Gaps
   nearer the ends are ignored, so every finding, and all that's said below, is about the other gaps.
 - The exit code is 0 if every word is hyphenated correctly, 1 if there's a wrong or missed break,
@@ -89,7 +91,8 @@ The findings, for any patterns, words and exceptions, and a typesetter that comp
 
 The exit code of a run that finishes is 2, with no report, if a file is refused. Once the files are
 read, it's 0 if every listed word is hyphenated correctly, and otherwise 1, provided that the whole
-report was written. If it wasn't, the code is 3 or 141.
+report was written. If it wasn't, the code is 3 or 141. No audit exits with 0 unless the list has a
+word, and a list is refused for having none only if none was read from it.
 
 src/notation.stet and src/meaning.stet define these terms, and the claims begin in src/main.stet,
 src/source.stet and src/audit.stet. They take Stet's Unicode tables as given.

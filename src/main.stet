@@ -28,15 +28,27 @@ Options is cli.Cli {
   patterns as "PATTERNS", words as "WORDS", exceptions as "EXCEPTIONS"
 }
 
+type NoWords {}
+
 fn read_words(file: cli.File) -> List<Word> {
   source.parse_words(file.text(), io.read_text(file.path()))
 }
 
 fn read_inputs(options: Options) -> Inputs {
+  // The list is called empty only if it was read, and had no words.
+  claim if fails NoWords(_) {
+    any source.parse_words(name, _) returned listed {
+      name == options.words.text() and listed.is_empty()
+    }
+  }
+
   contents = source.parse_patterns(options.patterns.text(), io.read_text(options.patterns.path()))
   words = read_words(options.words)
   var exceptions = take contents.words
   if options.exceptions is some(file) { exceptions.append(read_words(file)) }
+
+  // This comes last, so that a malformed entry in any file is reported first.
+  if words.is_empty() { fail NoWords {} }
   Inputs {
     matcher: Matcher(contents.patterns),
     exceptions: Exceptions(exceptions),
@@ -87,6 +99,7 @@ fn main() -> u8 {
     return match failure {
       io.Error(e) => refuse(e.unquoted())
       source.SyntaxError(e) => refuse("{e.place}: {e.token}: {e.reason}")
+      NoWords(_) => refuse("{options.words.text()}: the word list has no words")
     }
   }
 

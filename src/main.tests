@@ -280,6 +280,25 @@ test "a list is refused just when no word is read from it, however it's laid out
   })
 }
 
+test "a malformed entry or a missing file is reported before an empty list" with scenarios {
+  with_files("a1b", "", () => {
+    write_file("bad", "12-")
+    expect run_command("bad w") == refusal("bad:1: 12-: a gap can have only one digit")
+    expect run_command("p w bad")
+      == refusal("bad:1: 12-: a word can have only letters, apostrophes and hyphens")
+    expect run_command("p w x") == refusal("x: no such file or folder")
+  })
+}
+
+test "an empty pattern file and an empty exception file are valid" with scenarios {
+  with_files("", "ab", () => {
+    write_file("e", "")
+    expect run_command("p w e") == CommandResult {
+      stdout: "1 of 1 word hyphenated correctly, with 0 patterns and 0 exceptions.\n",
+    }
+  })
+}
+
 test "a pattern applies though a joined file's byte-order mark comes before it" with scenarios {
   with_files("\u{feff}a1\n\u{feff}a2b\n", "ta-ble a-c", () => {
     run = run_command("p w")

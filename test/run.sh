@@ -41,5 +41,9 @@ expect_text err "the report couldn't be written"
 expect_exit 2 "$PROGRAM" patterns missing
 expect_text err 'no such file or folder'
 
+: > 'lost list'
+expect_exit 2 "$PROGRAM" patterns './lost list'
+expect_text err 'hyphaudit: ./lost list: the word list has no words'
+
 expect_exit 0 "$PROGRAM" --help
 expect_text out usage

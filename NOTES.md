@@ -22,7 +22,7 @@ None.
 ## Other rules
 - Case is ignored a character at a time, and nothing is composed or decomposed, before or after. So
   `É` matches `é`, but `J` with a combining caron doesn't match `ǰ` (U+01F0).
-- An exception in one encoding doesn't apply to a word in another, or replace an exception in another.
+- An exception in one encoding neither applies to a word in another nor replaces an exception in it.
 - A word that the report shows with a `|` is lowercased, and otherwise keeps its encoding.
 - Capitals don't follow a language's own casing. `I` is read as `i` and a final `Σ` as `σ`, which
   can give false findings unless Turkish or Greek words are written in lower case.
@@ -31,7 +31,8 @@ None.
 - A combining mark, an apostrophe or a joiner is a letter of its own. It has a gap before it, counts
   towards a margin, and can be matched by a pattern.
 - A word has only letters, combining marks, apostrophes and zero-width joiners between its hyphens,
-  so that a list that marks its breaks with `·` or `=` is refused and not misread.
+  so that a list that marks its breaks with `·` or `=` is refused and not misread. An enclosing
+  mark, such as U+20DD, is refused too.
 - A pattern may have a visible character that no word may, since real ones have `-` or `·`. It's
   always untested, and so is a slip such as `a1b,` or a `#` comment. A word with such a character,
   as Catalan's `l·l`, can't be listed.

@@ -57,7 +57,7 @@ before you edit other patterns, or audit again. If you delete only some of the n
 start with those marked "replaced". Don't delete untested patterns: the list says nothing about them.
 
 Deleting redundant patterns can change the breaks of words that are neither listed nor excepted.
-That includes a listed word in an encoding that the list doesn't have.
+The same word in another encoding counts as a different word.
 
 ## What's proved
 
@@ -90,9 +90,9 @@ The findings, for any patterns, words and exceptions, and a typesetter that comp
   no digit where a listed word could break. No untested pattern is redundant.
 
 The exit code of a run that finishes is 2, with no report, if a file is refused. Once the files are
-read, it's 0 if every listed word is hyphenated correctly, and otherwise 1, provided that the whole
-report was written. If it wasn't, the code is 3 or 141. No audit exits with 0 unless the list has a
-word, and a list is refused for having none only if none was read from it.
+accepted, it's 0 if every listed word is hyphenated correctly, and otherwise 1, provided that the
+whole report was written. If it wasn't, the code is 3 or 141. No audit exits with 0 unless it had at
+least one word, and a list is called empty only if no word was read from it.
 
 src/notation.stet and src/meaning.stet define these terms, and the claims begin in src/main.stet,
 src/source.stet and src/audit.stet. They take Stet's Unicode tables as given.
@@ -101,10 +101,11 @@ src/source.stet and src/audit.stet. They take Stet's Unicode tables as given.
 
 - Before the proofs begin: splitting a file, dropping comments and byte-order marks, and numbering
   lines; which characters beyond ASCII a word may have; which arrangements of TeX's groups are
-  accepted; and handing each file and margin on the command line to the audit.
+  accepted; handing each file and margin on the command line to the audit; and reporting a malformed
+  entry ahead of an empty list.
 - After they end: the text of the report and of error messages. The command's whole report is
-  compared with a slow model's on generated languages, and test/large.py prunes 25,000 patterns by
-  the printed report.
+  compared with a slow model's on generated languages, which have capitals, combining marks and
+  look-alike letters, and test/large.py prunes 25,000 patterns by the printed report.
 
 Nothing proves that a run finishes. Indexes and sums are checked at run time, and a failed check
 stops the program. A list of 500,000 words takes about 10 seconds, and from 250 MB if they're all

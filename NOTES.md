@@ -18,6 +18,12 @@ None.
 9. An audit exits with 0 or 1 only if its whole report was written.
 10. An audit exits with 0 only if at least one word was audited, and every listed word is hyphenated
     correctly.
+11. Adding any or all of the repairs never turns a correct gap of a trusted word into a mistake, even
+    once the redundant patterns and needless exceptions are deleted. The trusted words are the
+    listed words and the exceptions that aren't replaced, each with its own breaks.
+12. Auditing the repaired file, with the same words, exceptions and margins, finds just the mistakes
+    beyond repair, and calls no repair redundant or untested.
+13. No existing file is ever changed.
 
 ## Other rules
 - Case is ignored a character at a time, and nothing is composed or decomposed, before or after. So
@@ -61,3 +67,26 @@ None.
   report says to move such a word to the list, so that later audits protect it too.
 - Findings are in the order of their files, but the responsible patterns come worst first. Empty
   sections are left out.
+- Repairs are chosen for the wrong and missed breaks together, in the list's order and left to right
+  in a word, skipping any that a chosen repair already fixes. Winning digits are always those of the
+  original patterns.
+- A mistake's candidates are the runs of one to eight characters, from its lowercased word with a dot
+  at each end, that contain the gap or begin or end at it. Each has one digit, at that gap: the
+  winning digit plus one, or 1 if there's none. A winning 9 has no candidates.
+- A candidate is passed over if it has the letters and dots of an original pattern or a chosen
+  repair, even one that's later dropped, since TeX refuses two such patterns.
+- A candidate is safe if, wherever its digit beats the winning digit in a trusted word, it gives what
+  that word has. It fixes every mistake at those gaps, whether or not another repair does.
+- The safe candidate that fixes most is chosen. Of equals it's the longest, counting dots, and then
+  the one that begins first.
+- Finally, from the last chosen to the first, a repair is dropped if others that remain fix all its
+  mistakes.
+- A mistake that no repair fixes is beyond repair, as is any that's blamed on an exception. These are
+  listed in the order taken.
+- The repairs that fix most come first, and equals in the order chosen. Each one's example is the
+  mistake that it was chosen for.
+- The repairs go, in that order, at the end of the last `\patterns` group. If there's none, they go
+  before `\endinput`, or else at the end of the file. Their lines end as the file's first line does.
+- With `--repair`, bad input is reported first, and then a file that exists. A folder or a link with
+  that name counts, even a broken link.
+- The repaired file is saved before the report is printed, and stays if the report is then lost.

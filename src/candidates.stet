@@ -1,0 +1,59 @@
+// The new patterns that could fix a mistake.
+import ./entries { Digit, Pattern, Place }
+
+const max_run_size = 8  // in characters, counting dots
+
+// The dots and the one digit that a candidate adds to its letters.
+pub data Marks { starts_word: Bool, ends_word: Bool, gap: Size, digit: Digit }
+
+pub data Candidate { letters: List<Char>, marks: Marks }
+  where letters.size > 0 and marks.gap <= letters.size
+
+// Returns the candidates for a mistake at this gap of a word. The longest come first, and of equals
+// the one that begins first.
+pub fn for_gap(letters: [Char], gap: Size, winning: Digit) -> List<Candidate> {
+  require 0 < gap < letters.size
+
+  var found = List<Candidate>()
+  if winning == 9 { return found }
+  for size in reverse 1..=max_run_size {
+    // The dots are at -1 and at letters.size.
+    for start in max(gap - size, -1)..=min(gap, letters.size + 1 - size) {
+      end = start + size
+      first = max(start, 0)
+      marks = Marks {
+        starts_word: start < 0,
+        ends_word: end > letters.size,
+        gap: gap - first,
+        digit: winning + 1,
+      }
+
+      found.push(Candidate { letters: letters[first..min(end, letters.size)], marks })
+    }
+  }
+
+  found
+}
+
+fn Candidate.text(self) -> Text {
+  var text = ""
+  if @marks.starts_word { text.add(".") }
+  for letter in @letters[..@marks.gap] { text.push_char(letter) }
+  text.add("{@marks.digit}")
+  for letter in @letters[@marks.gap..] { text.push_char(letter) }
+  if @marks.ends_word { text.add(".") }
+  text
+}
+
+pub fn Candidate.pattern(self, take place: Place) -> Pattern {
+  var digits = List.filled(@letters.size + 1, Digit(0))
+  digits[@marks.gap] = @marks.digit
+  Pattern {
+    text: @text(),
+    place,
+    letters: @letters,
+    digits,
+    starts_word: @marks.starts_word,
+    ends_word: @marks.ends_word,
+  }
+}

@@ -1,13 +1,18 @@
 // The new patterns that could fix a mistake.
 import ./entries { Digit, Pattern, Place }
 
-const max_run_size = 8  // in characters, counting dots
+pub const max_run_size = 8  // in characters, counting dots
 
 // The dots and the one digit that a candidate adds to its letters.
 pub data Marks { starts_word: Bool, ends_word: Bool, gap: Size, digit: Digit }
 
 pub data Candidate { letters: List<Char>, marks: Marks }
   where letters.size > 0 and marks.gap <= letters.size
+
+// On the same letters, these marks put a digit wherever the others do, and it's at least as high.
+pub fn Marks.cover(self, other: Marks) -> Bool {
+  @digit >= other.digit and self == Marks { ..other, digit: @digit }
+}
 
 // Returns the candidates for a mistake at this gap of a word. The longest come first, and of equals
 // the one that begins first.

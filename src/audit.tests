@@ -1,15 +1,6 @@
 import ./model { Language }
 import ./report
-import ./samples { Sample, matcher_of, words_of }
-
-fn inputs_of(language: Language, words: [Text]) -> Inputs {
-  Inputs {
-    matcher: matcher_of(language.patterns.join("\n")),
-    exceptions: Exceptions(words_of(language.exceptions.join("\n"))),
-    words: words_of(words.join("\n")),
-    margins: Margins { left: language.left, right: language.right },
-  }
-}
+import ./samples { Sample, inputs_of }
 
 fn pruned(language: Language, findings: Findings) -> Language {
   var kept = Language { ..language, patterns: [], exceptions: [] }

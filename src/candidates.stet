@@ -62,3 +62,18 @@ pub fn Candidate.pattern(self, take place: Place) -> Pattern {
     ends_word: @marks.ends_word,
   }
 }
+
+// A pattern without its digits. TeX refuses two patterns that have the same.
+pub data Fragment { letters: List<Char>, starts_word: Bool, ends_word: Bool }
+
+pub fn fragment_of(pattern: Pattern) -> Fragment {
+  Fragment {
+    letters: pattern.letters,
+    starts_word: pattern.starts_word,
+    ends_word: pattern.ends_word,
+  }
+}
+
+pub fn Candidate.fragment(self) -> Fragment {
+  Fragment { letters: @letters, starts_word: @marks.starts_word, ends_word: @marks.ends_word }
+}

@@ -1,6 +1,9 @@
 // Inputs for tests. Generated ones use two letters and a few digits, so that patterns often
 // overlap, tie and overrule each other.
+import ./audit { Inputs }
 import ./entries { Word }
+import ./exceptions { Exceptions }
+import ./margins { Margins }
 import ./matcher { Matcher }
 import ./model { Language }
 import ./source
@@ -104,3 +107,12 @@ pub fn Sample.word_list(self) -> List<Text> { @words.map(word => word.text(@alph
 pub fn matcher_of(text: Str) -> Matcher { Matcher(source.parse_patterns("p", text).patterns) }
 
 pub fn words_of(text: Str) -> List<Word> { source.parse_words("w", text) }
+
+pub fn inputs_of(language: Language, words: [Text]) -> Inputs {
+  Inputs {
+    matcher: matcher_of(language.patterns.join("\n")),
+    exceptions: Exceptions(words_of(language.exceptions.join("\n"))),
+    words: words_of(words.join("\n")),
+    margins: Margins { left: language.left, right: language.right },
+  }
+}

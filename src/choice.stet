@@ -1,0 +1,74 @@
+// Goes through the mistakes in order, and chooses a repair for each that has none yet.
+import ./audit { Findings, Inputs }
+import ./candidates { Candidate, Fragment, Marks, fragment_of }
+import ./entries { Pattern, Word }
+import ./mistakes { Kind, Mistake }
+import ./pool { Pool }
+
+// The word and the gap are those of the mistake that it was chosen for.
+pub data Repair { pattern: Pattern, kind: Kind, fix_count: Int, word: Size, gap: Size }
+
+// No pattern can change what an exception does.
+fn candidates_for(word: Word, mistake: Mistake) -> List<Candidate> {
+  :patterns(verdict) = mistake.cause else return []
+  candidates.for_gap(word.letters, mistake.gap, verdict.digit)
+}
+
+fn safe_candidates(inputs: Inputs, findings: Findings) -> Pool {
+  var safe = Pool()
+  for index, word in inputs.words {
+    for mistake in findings.mistakes[index] {
+      for candidate in candidates_for(word, mistake) { safe.add(candidate) }
+    }
+  }
+
+  for word in inputs.words { safe.protect(word, inputs.matcher, inputs.margins) }
+  for id, word in inputs.exceptions.words {
+    if findings.needs[id] is not :replaced(_) { safe.protect(word, inputs.matcher, inputs.margins) }
+  }
+
+  safe
+}
+
+// A repair fixes a mistake just when it's one of that mistake's candidates, or has a higher digit.
+fn is_fixed(options: [Candidate], chosen: Map<Fragment, Marks>) -> Bool {
+  options.any(option => chosen.get(option.fragment()) is some(marks) and marks.cover(option.marks))
+}
+
+// Returns the first of the safe options that fix most, and how many mistakes it fixes.
+fn best_option(options: [Candidate], safe: Pool, taken: Set<Fragment>) -> (Candidate, Int)? {
+  var best: (Candidate, Int)? = none
+  for option in options {
+    count = safe.fix_count(option) else continue
+    if taken.has(option.fragment()) { continue }
+    if best is some((_, most)) and count <= most { continue }
+    best = (option, count)
+  }
+
+  best
+}
+
+// Returns the repairs in the order chosen. Later ones may leave an earlier one with nothing to do.
+pub fn choose(inputs: Inputs, findings: Findings) -> List<Repair> {
+  safe = safe_candidates(inputs, findings)
+  var taken = Set.of(inputs.matcher.patterns.map(fragment_of))
+  var chosen = Map<Fragment, Marks>(), repairs = List<Repair>()
+  for index, word in inputs.words {
+    for mistake in findings.mistakes[index] {
+      options = candidates_for(word, mistake)
+      if is_fixed(options, chosen) { continue }
+      (best, fix_count) = best_option(options, safe, taken) else continue
+      taken.add(best.fragment())
+      chosen[best.fragment()] = best.marks
+      repairs.push(Repair {
+        pattern: best.pattern(word.place),
+        kind: mistake.kind,
+        fix_count,
+        word: index,
+        gap: mistake.gap,
+      })
+    }
+  }
+
+  repairs
+}

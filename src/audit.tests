@@ -1,19 +1,6 @@
 import ./model { Language }
 import ./report
-import ./samples { Sample, inputs_of }
-
-fn pruned(language: Language, findings: Findings) -> Language {
-  var kept = Language { ..language, patterns: [], exceptions: [] }
-  for id, pattern in language.patterns {
-    if not findings.is_redundant[id] { kept.patterns.push(pattern) }
-  }
-
-  for id, exception in language.exceptions {
-    if findings.needs[id] is :needed { kept.exceptions.push(exception) }
-  }
-
-  kept
-}
+import ./samples { Sample, inputs_of, pruned }
 
 test "the mistakes are the model's, each once and in order" (sample: Sample) {
   language = sample.language()

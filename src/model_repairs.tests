@@ -89,3 +89,18 @@ pub fn Job.chosen(self) -> List<Choice> {
 
   chosen
 }
+
+// They're in the report's order.
+pub fn Job.repairs(self) -> List<Choice> {
+  var kept = @chosen()
+  for at in reverse 0..kept.size {
+    others = kept[..at] + kept[at + 1..]
+    if kept[at].fixes.all(slip => others.any(other => other.fixes.has(slip))) { kept = others }
+  }
+
+  kept.sorted_by(choice => -choice.fixes.size)
+}
+
+pub fn Job.beyond_repair(self, repairs: [Choice]) -> List<Slip> {
+  @slips().filter(slip => not repairs.any(repair => repair.fixes.has(slip)))
+}

@@ -1,6 +1,6 @@
 // Inputs for tests. Generated ones use two letters and a few digits, so that patterns often
 // overlap, tie and overrule each other.
-import ./audit { Inputs }
+import ./audit { Findings, Inputs }
 import ./entries { Word }
 import ./exceptions { Exceptions }
 import ./margins { Margins }
@@ -115,4 +115,18 @@ pub fn inputs_of(language: Language, words: [Text]) -> Inputs {
     words: words_of(words.join("\n")),
     margins: Margins { left: language.left, right: language.right },
   }
+}
+
+// What's left once the redundant patterns and needless exceptions are deleted.
+pub fn pruned(language: Language, findings: Findings) -> Language {
+  var kept = Language { ..language, patterns: [], exceptions: [] }
+  for id, pattern in language.patterns {
+    if not findings.is_redundant[id] { kept.patterns.push(pattern) }
+  }
+
+  for id, exception in language.exceptions {
+    if findings.needs[id] is :needed { kept.exceptions.push(exception) }
+  }
+
+  kept
 }

@@ -1,6 +1,6 @@
 // Reads the input files. Each has entries between whitespace, and comments from % to the line's
 // end. As in TeX, entries may be grouped in \patterns{…} or \hyphenation{…}.
-part grouping
+part adding, grouping
 
 import unicode
 import ./entries { Pattern, Place, Word }
@@ -109,10 +109,12 @@ fn parse_tokens(found: [Token], ungrouped: Kind) -> Contents {
   }
 }
 
+// A lone CR ends a line too, or the first comment in such a file would hide all that follows. No
+// byte moves, so an offset in the result is also one in the text.
+fn with_line_feeds(text: Str) -> Text { text.replace("\r\n", " \n").replace("\r", "\n") }
+
 fn parse(file: Str, text: Str, ungrouped: Kind) -> Contents {
-  // A lone CR ends a line too, or the first comment in such a file would hide all that follows.
-  with_line_feeds = text.replace("\r\n", "\n").replace("\r", "\n")
-  parse_tokens(tokens(file, with_line_feeds), ungrouped)
+  parse_tokens(tokens(file, with_line_feeds(text)), ungrouped)
 }
 
 pub fn parse_patterns(file: Str, text: Str) -> Contents {

@@ -34,10 +34,10 @@ table Separator  | text: Str             | line_count: Int {
 
 type Run = bare | patterns | exceptions
 
-test "each entry is read once, in order and with its line, however the file is laid out" (
-  runs: List<(Run, List<Separator>)>,
-  is_ended: Bool,
-) {
+// A file's text, and the entries that should be read from it, with their places.
+data Layout { text: Text, patterns: List<Text>, words: List<Text> }
+
+fn lay_out(runs: [(Run, List<Separator>)], is_ended: Bool) -> Layout {
   var text = "", line = 1, patterns = List<Text>(), words = List<Text>()
   for (run, separators) in runs {
     text.add(match run {
@@ -58,6 +58,14 @@ test "each entry is read once, in order and with its line, however the file is l
   }
 
   if is_ended { text.add("\\endinput\nx1y") }
+  Layout { text, patterns, words }
+}
+
+test "each entry is read once, in order and with its line, however the file is laid out" (
+  runs: List<(Run, List<Separator>)>,
+  is_ended: Bool,
+) {
+  Layout { text, patterns, words } = lay_out(runs, is_ended)
   expect patterns_in(text) == patterns
   expect parse_patterns("p", text).words.map(word => "{word.text} {word.place}") == words
 }
@@ -98,4 +106,56 @@ table Piece  | text: Str {
 
 test "any text is read or refused, without a panic" (pieces: List<Piece>, noise: Text) {
   _ = complaint(pieces.map(piece => piece.text).join("") + noise)
+}
+
+// The texts are written with a slash for each line feed.
+fn added_to(text: Str) -> Text {
+  with_patterns(text.replace("/", "\n"), ["x1", "y2"]).replace("\n", "/")
+}
+
+test "patterns are added at the end of the last group of patterns" {
+  expect added_to(`\patterns{/a1/  } % end/b1`) == `\patterns{/a1/x1/y2/  } % end/b1`
+  expect added_to(`\patterns{a1}\hyphenation{a-b}`) == `\patterns{a1/x1/y2/}\hyphenation{a-b}`
+  expect added_to(`\hyphenation{a}\patterns{}\patterns{ % }/}`)
+    == `\hyphenation{a}\patterns{}\patterns{ % }/x1/y2/}`
+  expect added_to(`\patterns{}\endinput\patterns{}`) == `\patterns{/x1/y2/}\endinput\patterns{}`
+}
+
+test "with no such group, patterns are added where the input ends" {
+  expect added_to("") == "x1/y2/"
+  expect added_to(each("a1", "a1/")) == "a1/x1/y2/"
+  expect added_to(`a1 % \patterns{} \endinput`) == `a1 % \patterns{} \endinput/x1/y2/`
+  expect added_to(`a1/\endinput/\patterns{}`) == `a1/x1/y2/\endinput/\patterns{}`
+  expect added_to(`\hyphenation{/a}\endinput`) == `\hyphenation{/a}/x1/y2/\endinput`
+}
+
+test "added lines end as the first line does, and a byte-order mark stays first" {
+  end = each("\n", "\r\n", "\r")
+  expect with_patterns("a1{end}\\endinput\n", ["x1"]) == "a1{end}x1{end}\\endinput\n"
+  expect added_to("\u{feff}\\endinput") == "\u{feff}/x1/y2/\\endinput"
+}
+
+test "added patterns are read in order, and nothing else changes, however the file is laid out" (
+  runs: List<(Run, List<Separator>)>,
+  is_ended: Bool,
+) {
+  text = lay_out(runs, is_ended).text
+  expect with_patterns(text, []) == text
+
+  // Cutting one piece out of the new text leaves the old, and that piece has only the patterns.
+  longer = with_patterns(text, ["q1", "z2"])
+  at = text.common_prefix(longer).size
+  end = at + longer.size - text.size
+  expect longer[end..] == text[at..] and unicode.words(longer[at..end]) == ["q1", "z2"]
+
+  (before, after) = (parse_patterns("p", text), parse_patterns("p", longer))
+  expect after.words.map(word => word.text) == before.words.map(word => word.text)
+  texts = after.patterns.map(pattern => pattern.text)
+  first = texts.find("q1") else panic("the first isn't read as a pattern")
+  expect texts[first + 1] == "z2"
+  expect texts[..first] + texts[first + 2..] == before.patterns.map(pattern => pattern.text)
+
+  lines = with_line_feeds(longer).lines().map(line => line.trim())
+  expect lines.has("q1") and lines.has("z2")
+  if runs.any(((run, _)) => run is :patterns) { expect longer[end..].trim().starts_with(`}`) }
 }

@@ -12,7 +12,13 @@ import ./notation { is_pattern_as_written, is_word_as_written }
 import ./pruning
 import ./redundancy
 
-pub data Inputs { matcher: Matcher, exceptions: Exceptions, words: List<Word>, margins: Margins }
+pub data Inputs {
+  matcher: Matcher,
+  exceptions: Exceptions,
+  words: List<Word>,
+  margins: Margins,
+  pattern_text: Text,  // the whole pattern file, as it was read
+}
 
 pub spec fn Inputs.is_as_written(self) -> Bool {
   @matcher.patterns.all(is_pattern_as_written)
@@ -110,7 +116,7 @@ pub fn run(inputs: Inputs) -> Findings {
   // Acting on the findings changes the breaks of no listed or excepted word.
   claim pruning.is_safe(inputs, result)
 
-  Inputs { matcher, exceptions, words, margins } = inputs
+  Inputs { matcher, exceptions, words, margins, .. } = inputs
   found = words.map(word => mistakes.find(matcher, exceptions, margins, word))
   needs = List.filled_by(exceptions.words.size, id => exceptions.need(id, matcher, margins))
   covered = coverage.measure(matcher, words, margins)

@@ -1,18 +1,19 @@
-// The command: reads the files, runs the audit and prints the report.
+// The command: reads the files, runs the audit, saves any repairs and prints the report.
 import cli
 import io
 import system
-import ./audit { Inputs }
+import ./audit { Findings, Inputs }
 import ./entries { Word }
 import ./exceptions { Exceptions }
 import ./margins { Margin, Margins }
 import ./matcher { Matcher }
+import ./repairs { Plan }
 import ./report
 import ./source
 
 const exit_mistakes_found: u8 = 1
 const exit_bad_input: u8 = 2
-const exit_report_lost: u8 = 3
+const exit_output_lost: u8 = 3
 const exit_closed_pipe: u8 = 141  // what a shell shows for SIGPIPE
 
 // Audits hyphenation patterns against a list of correctly hyphenated words.
@@ -22,10 +23,11 @@ data Options {
   exceptions: cli.File?,  // words that override the patterns
   left_min: Margin = 1,   // the fewest letters before a break
   right_min: Margin = 1,  // the fewest letters after a break
+  repair: cli.File?,      // suggest repairs, and write the patterns with them to this new file
 }
 
 Options is cli.Cli {
-  patterns as "PATTERNS", words as "WORDS", exceptions as "EXCEPTIONS"
+  patterns as "PATTERNS", words as "WORDS", exceptions as "EXCEPTIONS", repair as "--repair FILE"
 }
 
 type NoWords {}
@@ -42,7 +44,8 @@ fn read_inputs(options: Options) -> Inputs {
     }
   }
 
-  contents = source.parse_patterns(options.patterns.text(), io.read_text(options.patterns.path()))
+  pattern_text = io.read_text(options.patterns.path())
+  contents = source.parse_patterns(options.patterns.text(), pattern_text)
   words = read_words(options.words)
   var exceptions = take contents.words
   if options.exceptions is some(file) { exceptions.append(read_words(file)) }
@@ -54,7 +57,18 @@ fn read_inputs(options: Options) -> Inputs {
     exceptions: Exceptions(exceptions),
     words,
     margins: Margins { left: options.left_min, right: options.right_min },
+    pattern_text,
   }
+}
+
+fn save_repairs(path: Path, inputs: Inputs, findings: Findings) -> Plan {
+  // Saving checks this too, but only after the search, and it may first find the disk full.
+  if io.exists(path) { fail io.error(path, :exists) }
+
+  plan = repairs.plan(inputs, findings)
+  added = plan.repairs.map(repair => repair.pattern.text)
+  io.save_new(path, source.with_patterns(inputs.pattern_text, added))
+  plan
 }
 
 fn refuse(message: Str) -> u8 {
@@ -104,9 +118,18 @@ fn main() -> u8 {
   }
 
   findings = audit.run(inputs)
-  io.write_stdout(report.text(inputs, findings)) catch e {
+  var plan: Plan? = none
+  if options.repair is some(file) {
+    plan = save_repairs(file.path(), inputs, findings) catch e {
+      if e.reason is :exists { return refuse("{file.text()}: already exists") }
+      message = "{file.text()}: couldn't be written: {e.reason}"
+      return io.report(exit_output_lost, "hyphaudit: {system.unquoted_line(message)}")
+    }
+  }
+
+  io.write_stdout(report.text(inputs, findings, plan)) catch e {
     if e.reason is :closed { return exit_closed_pipe }
-    return io.report(exit_report_lost, "hyphaudit: the report couldn't be written: {e.reason}")
+    return io.report(exit_output_lost, "hyphaudit: the report couldn't be written: {e.reason}")
   }
 
   if findings.faulty_word_count() > 0 { exit_mistakes_found } else { 0 }

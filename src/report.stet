@@ -4,8 +4,9 @@ import ./audit { Findings, Inputs }
 import ./entries { Place, Word }
 import ./matcher { Verdict }
 import ./mistakes { Cause, Kind }
+import ./repairs { Plan }
 
-pub fn text(inputs: Inputs, findings: Findings) -> Text {
+pub fn text(inputs: Inputs, findings: Findings, plan: Plan? = none) -> Text {
   var out = ""
   add_section(edit out, "Wrong breaks", mistake_lines(inputs, findings, :wrong))
   add_section(edit out, "Missed breaks", mistake_lines(inputs, findings, :missed))
@@ -13,7 +14,13 @@ pub fn text(inputs: Inputs, findings: Findings) -> Text {
   add_section(edit out, "Needless exceptions", needless_lines(inputs, findings))
   add_section(edit out, "Redundant patterns", redundant_lines(inputs, findings))
   add_section(edit out, "Untested patterns", untested_lines(inputs, findings))
+  if plan is some(planned) {
+    add_section(edit out, "Repairs", repair_lines(inputs, planned))
+    add_section(edit out, "Beyond repair", beyond_repair_lines(inputs, planned))
+  }
+
   out.add("{summary(inputs, findings)}\n")
+  if plan is some(planned) { out.add("{repair_summary(inputs, planned)}\n") }
   out
 }
 
@@ -127,10 +134,35 @@ fn untested_lines(inputs: Inputs, findings: Findings) -> List<Text> {
   lines
 }
 
+fn repair_lines(inputs: Inputs, plan: Plan) -> List<Text> {
+  plan.repairs.map(repair => {
+    word = inputs.words[repair.word]
+    fixes = "fixes {repair.fix_count.with_commas()} {repair.kind.name}"
+    "{repair.pattern.text}  {fixes}, as at {marked(word, repair.gap)} ({word.place})"
+  })
+}
+
+fn beyond_repair_lines(inputs: Inputs, plan: Plan) -> List<Text> {
+  var lines = List<Text>()
+  for index, word in inputs.words {
+    for mistake in plan.beyond_repair[index] {
+      lines.push(finding(word.place, word.text, "at {marked(word, mistake.gap)}"))
+    }
+  }
+
+  lines
+}
+
 fn summary(inputs: Inputs, findings: Findings) -> Text {
   correct = (inputs.words.size - findings.faulty_word_count()).with_commas()
   words = inputs.words.size.with_noun("word", "words")
   patterns = inputs.matcher.patterns.size.with_noun("pattern", "patterns")
   exceptions = inputs.exceptions.words.size.with_noun("exception", "exceptions")
   "{correct} of {words} hyphenated correctly, with {patterns} and {exceptions}."
+}
+
+fn repair_summary(inputs: Inputs, plan: Plan) -> Text {
+  added = plan.repairs.size.with_noun("repair", "repairs")
+  words = inputs.words.size.with_noun("word", "words")
+  "With {added}: {plan.correct_word_count().with_commas()} of {words}."
 }

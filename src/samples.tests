@@ -109,11 +109,13 @@ pub fn matcher_of(text: Str) -> Matcher { Matcher(source.parse_patterns("p", tex
 pub fn words_of(text: Str) -> List<Word> { source.parse_words("w", text) }
 
 pub fn inputs_of(language: Language, words: [Text]) -> Inputs {
+  pattern_text = language.patterns.join("\n")
   Inputs {
-    matcher: matcher_of(language.patterns.join("\n")),
+    matcher: matcher_of(pattern_text),
     exceptions: Exceptions(words_of(language.exceptions.join("\n"))),
     words: words_of(words.join("\n")),
     margins: Margins { left: language.left, right: language.right },
+    pattern_text,
   }
 }
 

@@ -1,5 +1,6 @@
 // These tests run the real main on a simulated machine.
 import server/scenarios { CommandResult, read_file, run_command, start_command, write_file }
+import ./model_repairs { Job }
 import ./model_report
 import ./samples { Sample }
 
@@ -500,6 +501,41 @@ test "a file that can't be written is named, with no report and exit code 3" wit
     stderr = "hyphaudit: missing/new.txt: couldn't be written: no such file or folder\n"
     expect run_command("p w --repair missing/new.txt") == CommandResult { exit_code: 3, stderr }
   })
+}
+
+test "the whole report with repairs, and the file, are the model's" (sample: Sample)
+    with scenarios {
+  (language, words) = (sample.language(), sample.word_list())
+  model = model_report.Audit { language, words }
+  with_files(language.patterns.map(text => "{text}\n").join(""), words.join("\n"), () => {
+    write_file("e", language.exceptions.join("\n"))
+    run = run_command("p w e --left-min {sample.left} --right-min {sample.right} --repair new")
+    if words.is_empty() {
+      expect run == refusal("w: the word list has no words") and read_file("new") is none
+      return
+    }
+
+    expect run.exit_code == if words.all(word => model.is_correct(word)) { 0 } else { 1 }
+
+    expected = model.lines_with_repairs()
+    expect run.stdout.lines().size == expected.size
+    for at, line in run.stdout.lines() { expect expected[at].any(choice => choice == line) }
+
+    added = Job { language, words }.repairs().map(repair => repair.text)
+    expect read_file("new") == (language.patterns + added).map(text => "{text}\n").join("")
+  })
+}
+
+test "of two runs that name the same new file, one saves it and the other is refused"
+    with scenarios {
+  with_files("", "a-b", () => {
+    write_file("other", "c-d")
+    scenarios.check_concurrent("p w --repair new", "p other --repair new")
+  })
+}
+
+test "a kill, a power loss or a failing disk leaves the whole file or none" with scenarios {
+  with_files("a1b", "ta-ble", () => scenarios.check_all_or_nothing("p w --repair new"))
 }
 
 const readme: [u8] = embed "../README.md"

@@ -1,6 +1,7 @@
 // The report that the model expects, for files p, w and e that have one entry on each line. Like
 // the model, it calls none of the program.
 import ./model { Language, has_hyphen, spelling }
+import ./model_repairs { Job }
 
 pub data Audit { language: Language, words: List<Text> }
 
@@ -19,6 +20,30 @@ pub fn Audit.lines(self) -> List<Choices> {
     + section("Redundant patterns", @redundant_lines())
     + section("Untested patterns", @untested_lines())
     + [just("{summary} and {exceptions}.")]
+}
+
+// The report with --repair.
+pub fn Audit.lines_with_repairs(self) -> List<Choices> {
+  job = Job { language: @language, words: @words }
+  repairs = job.repairs()
+  repair_lines = repairs.map(repair => {
+    (index, gap) = (repair.example.word, repair.example.gap)
+    fixes = "{repair.fixes.size} {if has_hyphen(@words[index], gap) { "missed" } else { "wrong" }}"
+    just("  {repair.text}  fixes {fixes}, as at {marked(@words[index], gap)} (w:{index + 1})")
+  })
+
+  left = job.beyond_repair(repairs)
+  left_lines = left.map(slip => {
+    just("  w:{slip.word + 1}: {@words[slip.word]}  at {marked(@words[slip.word], slip.gap)}")
+  })
+
+  added = counted(repairs.map(repair => repair.text), "repair")
+  correct = @words.size - Set.of(left.map(slip => slip.word)).size
+  usual = @lines()
+  usual[..usual.size - 1]
+    + section("Repairs", repair_lines)
+    + section("Beyond repair", left_lines)
+    + [usual[usual.size - 1], just("With {added}: {correct} of {counted(@words, "word")}.")]
 }
 
 pub fn Audit.is_correct(self, word: Str) -> Bool {

@@ -38,6 +38,22 @@ yes crab | head -n 100 > many
 expect_exit 3 with_little_room "$PROGRAM" patterns many
 expect_text err "the report couldn't be written"
 
+# A repaired file that doesn't fit leaves nothing behind, not even under a hidden name.
+yes '% a comment' | head -n 1000 > commented
+mkdir saved
+expect_exit 3 with_little_room "$PROGRAM" commented words --repair saved/new
+expect_text err "hyphaudit: saved/new: couldn't be written"
+[ ! -s out ]
+[ -z "$(ls -A saved)" ]
+
+ln -s saved/target broken_link
+for name in patterns saved broken_link /dev/null; do
+  expect_exit 2 with_little_room "$PROGRAM" commented words --repair "$name"
+  expect_text err "hyphaudit: $name: already exists"
+done
+[ -z "$(ls -A saved)" ]
+[ "$(cat patterns)" = a1b ]
+
 expect_exit 2 "$PROGRAM" patterns missing
 expect_text err 'no such file or folder'
 

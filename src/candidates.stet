@@ -1,5 +1,8 @@
 // The new patterns that could fix a mistake.
-import ./entries { Digit, Pattern, Place }
+import ./entries { Digit, Pattern, Place, Word }
+import ./margins { Margins }
+import ./meaning { beats_all }
+import ./safety
 
 pub const max_run_size = 8  // in characters, counting dots
 
@@ -7,7 +10,32 @@ pub const max_run_size = 8  // in characters, counting dots
 pub data Marks { starts_word: Bool, ends_word: Bool, gap: Size, digit: Digit }
 
 pub data Candidate { letters: List<Char>, marks: Marks }
-  where letters.size > 0 and marks.gap <= letters.size
+  where 0 < letters.size <= max_run_size and marks.gap <= letters.size
+
+// The candidate matches the word at `start`, and its digit wins there and isn't what the word has.
+pub spec fn Candidate.spoils_at(
+  self,
+  start: Int,
+  patterns: [Pattern],
+  word: Word,
+  margins: Margins,
+) -> Bool {
+  end = start + @letters.size
+  gap = start + @marks.gap
+  0 <= start
+    and end <= word.letters.size
+    and word.letters[start..end] == @letters
+    and (start == 0 or not @marks.starts_word)
+    and (end == word.letters.size or not @marks.ends_word)
+    and margins.allow(word.letters.size, gap)
+    and @marks.digit > 0
+    and beats_all(patterns, word.letters, gap, @marks.digit)
+    and (@marks.digit % 2 == 1) != word.breaks.has(gap)
+}
+
+pub spec fn Candidate.spares(self, patterns: [Pattern], word: Word, margins: Margins) -> Bool {
+  every start in 0..word.letters.size { not @spoils_at(start, patterns, word, margins) }
+}
 
 // On the same letters, these marks put a digit wherever the others do, and it's at least as high.
 pub fn Marks.cover(self, other: Marks) -> Bool {
@@ -51,6 +79,15 @@ fn Candidate.text(self) -> Text {
 }
 
 pub fn Candidate.pattern(self, take place: Place) -> Pattern {
+  claim fragment_of(result) == @fragment()
+  claim every patterns: List<Pattern> {
+    every word: Word {
+      every margins: Margins {
+        if @spares(patterns, word, margins) { safety.is_safe_in(result, patterns, word, margins) }
+      }
+    }
+  }
+
   var digits = List.filled(@letters.size + 1, Digit(0))
   digits[@marks.gap] = @marks.digit
   Pattern {

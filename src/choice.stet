@@ -4,6 +4,8 @@ import ./candidates { Candidate, Fragment, Marks, fragment_of }
 import ./entries { Pattern, Word }
 import ./mistakes { Kind, Mistake }
 import ./pool { Pool }
+import ./pruning
+import ./safety
 
 // The word and the gap are those of the mistake that it was chosen for.
 pub data Repair { pattern: Pattern, kind: Kind, fix_count: Int, word: Size, gap: Size }
@@ -14,7 +16,21 @@ fn candidates_for(word: Word, mistake: Mistake) -> List<Candidate> {
   candidates.for_gap(word.letters, mistake.gap, verdict.digit)
 }
 
+spec fn all_spare(safe: Pool, inputs: Inputs, word: Word) -> Bool {
+  every candidate: Candidate {
+    if safe.has(candidate) {
+      candidate.spares(inputs.matcher.patterns, word, inputs.margins)
+    }
+  }
+}
+
 fn safe_candidates(inputs: Inputs, findings: Findings) -> Pool {
+  proved require pruning.has_right_needs(inputs, findings)
+
+  claim every word: Word {
+    if safety.is_trusted(inputs, word) { all_spare(result, inputs, word) }
+  }
+
   var safe = Pool()
   for index, word in inputs.words {
     for mistake in findings.mistakes[index] {
@@ -22,8 +38,18 @@ fn safe_candidates(inputs: Inputs, findings: Findings) -> Pool {
     }
   }
 
-  for word in inputs.words { safe.protect(word, inputs.matcher, inputs.margins) }
+  for done, word in inputs.words {
+    invariant every seen in inputs.words[..done] { all_spare(safe, inputs, seen) }
+
+    safe.protect(word, inputs.matcher, inputs.margins)
+  }
+
   for id, word in inputs.exceptions.words {
+    invariant every seen in inputs.words { all_spare(safe, inputs, seen) }
+    invariant every seen in 0..id {
+      findings.needs[seen] is :replaced(_) or all_spare(safe, inputs, inputs.exceptions.words[seen])
+    }
+
     if findings.needs[id] is not :replaced(_) { safe.protect(word, inputs.matcher, inputs.margins) }
   }
 
@@ -37,6 +63,8 @@ fn is_fixed(options: [Candidate], chosen: Map<Fragment, Marks>) -> Bool {
 
 // Returns the first of the safe options that fix most, and how many mistakes it fixes.
 fn best_option(options: [Candidate], safe: Pool, taken: Set<Fragment>) -> (Candidate, Int)? {
+  claim if result is some((best, _)) { safe.has(best) and not taken.has(best.fragment()) }
+
   var best: (Candidate, Int)? = none
   for option in options {
     count = safe.fix_count(option) else continue
@@ -50,6 +78,10 @@ fn best_option(options: [Candidate], safe: Pool, taken: Set<Fragment>) -> (Candi
 
 // Returns the repairs in the order chosen. Later ones may leave an earlier one with nothing to do.
 pub fn choose(inputs: Inputs, findings: Findings) -> List<Repair> {
+  proved require pruning.has_right_needs(inputs, findings)
+
+  claim every repair in result { safety.is_safe(repair.pattern, inputs) }
+
   safe = safe_candidates(inputs, findings)
   var taken = Set.of(inputs.matcher.patterns.map(fragment_of))
   var chosen = Map<Fragment, Marks>(), repairs = List<Repair>()

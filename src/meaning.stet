@@ -46,6 +46,15 @@ pub spec fn is_highest(patterns: [Pattern], letters: [Char], gap: Int, digit: Di
   }
 }
 
+// Every digit that a pattern puts at the gap is lower than this one.
+pub spec fn beats_all(patterns: [Pattern], letters: [Char], gap: Int, digit: Digit) -> Bool {
+  every pattern in patterns {
+    every other: Digit {
+      if supplies(pattern, letters, gap, other) { other < digit }
+    }
+  }
+}
+
 pub spec fn allows_break(patterns: [Pattern], letters: [Char], gap: Int) -> Bool {
   any digit: Digit {
     digit % 2 == 1

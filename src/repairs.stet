@@ -4,6 +4,8 @@ import ./choice { Repair }
 import ./entries { Word }
 import ./matcher { Matcher }
 import ./mistakes { Mistake }
+import ./pruning
+import ./safety
 import ./ties { Tie }
 
 pub data Plan {
@@ -12,6 +14,10 @@ pub data Plan {
 }
 
 pub fn plan(inputs: Inputs, findings: Findings) -> Plan {
+  proved require pruning.has_right_needs(inputs, findings)
+
+  claim every repair in result.repairs { safety.is_safe(repair.pattern, inputs) }
+
   chosen = choice.choose(inputs, findings)
   matcher = Matcher(chosen.map(repair => repair.pattern))
   beyond_repair = List.filled_by(inputs.words.size, index => {

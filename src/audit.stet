@@ -115,6 +115,7 @@ pub fn run(inputs: Inputs) -> Findings {
 
   // Acting on the findings changes the breaks of no listed or excepted word.
   claim pruning.is_safe(inputs, result)
+  claim pruning.protects_all(inputs, result)
 
   Inputs { matcher, exceptions, words, margins, .. } = inputs
   found = words.map(word => mistakes.find(matcher, exceptions, margins, word))

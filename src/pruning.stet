@@ -79,6 +79,11 @@ pub spec fn is_protected(inputs: Inputs, findings: Findings, word: Word) -> Bool
     or keeps_winners(inputs.matcher.patterns, findings.is_redundant, word, inputs.margins)
 }
 
+pub spec fn protects_all(inputs: Inputs, findings: Findings) -> Bool {
+  every word in inputs.words { is_protected(inputs, findings, word) }
+    and every word in inputs.exceptions.words { is_protected(inputs, findings, word) }
+}
+
 pub spec fn has_right_needs(inputs: Inputs, findings: Findings) -> Bool {
   findings.needs.size == inputs.exceptions.words.size and every id, need in findings.needs {
     need.is_right(inputs.matcher.patterns, inputs.exceptions.words, inputs.margins, id)
@@ -86,9 +91,7 @@ pub spec fn has_right_needs(inputs: Inputs, findings: Findings) -> Bool {
 }
 
 pub proof fn safe_if_protected(inputs: Inputs, findings: Findings) {
-  require has_right_needs(inputs, findings)
-  require every word in inputs.words { is_protected(inputs, findings, word) }
-  require every word in inputs.exceptions.words { is_protected(inputs, findings, word) }
+  require has_right_needs(inputs, findings), protects_all(inputs, findings)
 
   claim is_safe(inputs, findings)
 
@@ -101,11 +104,12 @@ pub proof fn safe_if_protected(inputs: Inputs, findings: Findings) {
   }
 }
 
-proof fn word_breaks_alike(inputs: Inputs, findings: Findings, kept: Kept, word: Word) {
+pub proof fn word_breaks_alike(inputs: Inputs, findings: Findings, kept: Kept, word: Word) {
   require has_right_needs(inputs, findings), is_protected(inputs, findings, word)
   require kept.follows(inputs, findings)
 
   claim kept.breaks_alike(inputs, word)
+  claim kept.overrides_alike(inputs, findings, word.letters)
 
   patterns = inputs.matcher.patterns
   prove every gap in 0..=word.letters.size {
@@ -129,7 +133,12 @@ proof fn word_breaks_alike(inputs: Inputs, findings: Findings, kept: Kept, word:
 }
 
 // The word has the exception that it had, unless it had none or a needless one, and now has none.
-spec fn Kept.overrides_alike(self, inputs: Inputs, findings: Findings, letters: [Char]) -> Bool {
+pub spec fn Kept.overrides_alike(
+  self,
+  inputs: Inputs,
+  findings: Findings,
+  letters: [Char],
+) -> Bool {
   now = exception_for(@exceptions, letters)
   id = exception_for(inputs.exceptions.words, letters) else return now is none
   at = now else return findings.needs.get(id) == :same_as_patterns

@@ -1,7 +1,7 @@
 // Settles which of the chosen repairs are needed, and which mistakes they leave.
 import ./audit { Findings, Inputs }
 import ./choice { Repair }
-import ./entries { Word }
+import ./entries { Pattern, Word }
 import ./matcher { Matcher }
 import ./mistakes { Mistake }
 import ./pruning
@@ -13,10 +13,14 @@ pub data Plan {
   beyond_repair: List<List<Mistake>>,  // for each listed word
 }
 
-pub fn plan(inputs: Inputs, findings: Findings) -> Plan {
-  proved require pruning.has_right_needs(inputs, findings)
+pub spec fn Plan.patterns(self) -> [Pattern] { @repairs.map(repair => repair.pattern) }
 
+pub fn plan(inputs: Inputs, findings: Findings) -> Plan {
+  proved require pruning.has_right_needs(inputs, findings), pruning.protects_all(inputs, findings)
+
+  // No repair turns a correct gap of a trusted word into a mistake, even after pruning.
   claim every repair in result.repairs { safety.is_safe(repair.pattern, inputs) }
+  claim safety.spoil_nothing(result.patterns(), inputs, findings)
 
   chosen = choice.choose(inputs, findings)
   matcher = Matcher(chosen.map(repair => repair.pattern))
@@ -34,7 +38,9 @@ pub fn plan(inputs: Inputs, findings: Findings) -> Plan {
     if not is_dropped[id] { repairs.push(repair) }
   }
 
-  Plan { repairs: repairs.sorted_by(repair => -repair.fix_count), beyond_repair }
+  planned = Plan { repairs: repairs.sorted_by(repair => -repair.fix_count), beyond_repair }
+  proof safety.harmless_if_safe(planned.patterns(), inputs, findings)
+  planned
 }
 
 // Returns the ids of the repairs that fix the mistake. They're safe, so beating its digit is

@@ -1,8 +1,10 @@
-// What it means for a repair to be safe. None of this is ever run.
-import ./audit { Inputs }
+// What it means for a repair to be safe, and why safe repairs do no harm. None of this is ever run.
+import ./audit { Findings, Inputs }
 import ./entries { Digit, Pattern, Word }
 import ./margins { Margins }
-import ./meaning { beats_all, exception_for, supplies }
+import ./meaning { allows_break, beats_all, exception_for, gets_break, is_highest, supplies }
+import ./pruning { Kept }
+import ./redundancy { keeps_winner }
 
 // The word is listed, or is an exception that isn't replaced.
 pub spec fn is_trusted(inputs: Inputs, word: Word) -> Bool {
@@ -30,4 +32,164 @@ pub spec fn is_safe(repair: Pattern, inputs: Inputs) -> Bool {
       is_safe_in(repair, inputs.matcher.patterns, word, inputs.margins)
     }
   }
+}
+
+// Any or all of the repairs were added to the patterns, in any order.
+pub spec fn adds_some(mended: [Pattern], patterns: [Pattern], repairs: [Pattern]) -> Bool {
+  patterns.all(pattern => mended.has(pattern))
+    and mended.all(pattern => patterns.has(pattern) or repairs.has(pattern))
+}
+
+// However the findings are acted on, and whichever repairs are added, each correct gap of a trusted
+// word stays correct.
+pub spec fn spoil_nothing(repairs: [Pattern], inputs: Inputs, findings: Findings) -> Bool {
+  every kept: Kept {
+    every mended: List<Pattern> {
+      every word: Word {
+        if kept.follows(inputs, findings)
+            and adds_some(mended, kept.patterns, repairs)
+            and is_trusted(inputs, word) {
+          stays_correct(word, inputs, mended, kept.exceptions)
+        }
+      }
+    }
+  }
+}
+
+pub spec fn stays_correct(
+  word: Word,
+  inputs: Inputs,
+  patterns: [Pattern],
+  exceptions: [Word],
+) -> Bool {
+  every gap in 0..=word.letters.size {
+    if inputs.margins.allow(word.letters.size, gap)
+        and gets_break(inputs.matcher.patterns, inputs.exceptions.words, word.letters, gap)
+          == word.breaks.has(gap) {
+      gets_break(patterns, exceptions, word.letters, gap) == word.breaks.has(gap)
+    }
+  }
+}
+
+pub proof fn harmless_if_safe(repairs: [Pattern], inputs: Inputs, findings: Findings) {
+  require pruning.has_right_needs(inputs, findings), pruning.protects_all(inputs, findings)
+  require every repair in repairs { is_safe(repair, inputs) }
+
+  claim spoil_nothing(repairs, inputs, findings)
+
+  prove every kept: Kept {
+    every mended: List<Pattern> {
+      every word: Word {
+        if kept.follows(inputs, findings)
+            and adds_some(mended, kept.patterns, repairs)
+            and is_trusted(inputs, word) {
+          stays_correct(word, inputs, mended, kept.exceptions)
+        }
+      }
+    }
+  } by {
+    word_stays_correct(repairs, inputs, findings, kept, mended, word)
+  }
+}
+
+proof fn word_stays_correct(
+  repairs: [Pattern],
+  inputs: Inputs,
+  findings: Findings,
+  kept: Kept,
+  mended: [Pattern],
+  word: Word,
+) {
+  require pruning.has_right_needs(inputs, findings), pruning.is_protected(inputs, findings, word)
+  require kept.follows(inputs, findings), adds_some(mended, kept.patterns, repairs)
+  require every repair in repairs {
+    is_safe_in(repair, inputs.matcher.patterns, word, inputs.margins)
+  }
+
+  claim stays_correct(word, inputs, mended, kept.exceptions)
+
+  pruning.word_breaks_alike(inputs, findings, kept, word)
+  patterns = inputs.matcher.patterns
+  prove every gap in 0..=word.letters.size {
+    if inputs.margins.allow(word.letters.size, gap)
+        and keeps_winner(patterns, findings.is_redundant, word.letters, gap)
+        and allows_break(kept.patterns, word.letters, gap) == word.breaks.has(gap) {
+      allows_break(mended, word.letters, gap) == word.breaks.has(gap)
+    }
+  } by {
+    pruning_lowers_nothing(patterns, findings.is_redundant, kept.patterns, word.letters, gap)
+    gap_after_adding(kept.patterns, repairs, mended, word.letters, gap, word.breaks.has(gap))
+  }
+}
+
+proof fn pruning_lowers_nothing(
+  patterns: [Pattern],
+  is_redundant: [Bool],
+  kept: [Pattern],
+  letters: [Char],
+  gap: Int,
+) {
+  require pruning.keeps_patterns(patterns, is_redundant, kept)
+  require keeps_winner(patterns, is_redundant, letters, gap)
+
+  claim every digit: Digit {
+    if beats_all(kept, letters, gap, digit) { beats_all(patterns, letters, gap, digit) }
+  }
+}
+
+pub spec fn overrules(repair: Pattern, patterns: [Pattern], letters: [Char], gap: Int) -> Bool {
+  any digit: Digit {
+    supplies(repair, letters, gap, digit) and beats_all(patterns, letters, gap, digit)
+  }
+}
+
+// If the repairs that overrule the patterns at a gap all agree, they decide it.
+pub proof fn gap_after_adding(
+  patterns: [Pattern],
+  repairs: [Pattern],
+  mended: [Pattern],
+  letters: [Char],
+  gap: Int,
+  is_break: Bool,
+) {
+  require adds_some(mended, patterns, repairs)
+  require every repair in repairs {
+    every digit: Digit {
+      if supplies(repair, letters, gap, digit) and beats_all(patterns, letters, gap, digit) {
+        (digit % 2 == 1) == is_break
+      }
+    }
+  }
+
+  claim if mended.any(repair => repairs.has(repair) and overrules(repair, patterns, letters, gap)) {
+    allows_break(mended, letters, gap) == is_break
+  } else {
+    allows_break(mended, letters, gap) == allows_break(patterns, letters, gap)
+  }
+
+  before = winning_digit(patterns, letters, gap, 9)
+  after = winning_digit(mended, letters, gap, 9)
+  prove allows_break(patterns, letters, gap) == (before % 2 == 1)
+  prove allows_break(mended, letters, gap) == (after % 2 == 1)
+  prove after >= before
+  prove every digit: Digit {
+    if digit > 0 { beats_all(patterns, letters, gap, digit) == (digit > before) }
+  }
+
+  prove if after > before { (after % 2 == 1) == is_break }
+  prove (after > before)
+    == mended.any(repair => repairs.has(repair) and overrules(repair, patterns, letters, gap))
+}
+
+// The highest digit up to `most` that a pattern puts at the gap, or 0.
+spec fn winning_digit(patterns: [Pattern], letters: [Char], gap: Int, most: Digit) -> Digit {
+  claim result == 0 or patterns.any(pattern => supplies(pattern, letters, gap, result))
+  claim every pattern in patterns {
+    every digit: Digit {
+      if digit <= most and supplies(pattern, letters, gap, digit) { digit <= result }
+    }
+  }
+
+  if most == 0 or patterns.any(pattern => supplies(pattern, letters, gap, most)) { return most }
+  winning_digit(patterns, letters, gap, most - 1)
 }

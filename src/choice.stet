@@ -10,6 +10,8 @@ import ./safety
 // The word and the gap are those of the mistake that it was chosen for.
 pub data Repair { pattern: Pattern, kind: Kind, fix_count: Int, word: Size, gap: Size }
 
+pub fn patterns_of(repairs: [Repair]) -> List<Pattern> { repairs.map(repair => repair.pattern) }
+
 // No pattern can change what an exception does.
 fn candidates_for(word: Word, mistake: Mistake) -> List<Candidate> {
   :patterns(verdict) = mistake.cause else return []

@@ -7,7 +7,6 @@ import ./entries { Word }
 import ./exceptions { Exceptions }
 import ./margins { Margin, Margins }
 import ./matcher { Matcher }
-import ./pruning
 import ./repairs { Plan }
 import ./report
 import ./source
@@ -63,7 +62,7 @@ fn read_inputs(options: Options) -> Inputs {
 }
 
 fn save_repairs(path: Path, inputs: Inputs, findings: Findings) -> Plan {
-  proved require pruning.has_right_needs(inputs, findings), pruning.protects_all(inputs, findings)
+  proved require repairs.can_rely_on(findings, inputs)
 
   // Saving checks this too, but only after the search, and it may first find the disk full.
   if io.exists(path) { fail io.error(path, :exists) }

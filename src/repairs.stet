@@ -1,9 +1,10 @@
 // Settles which of the chosen repairs are needed, and which mistakes they leave.
 import ./audit { Findings, Inputs }
-import ./choice { Repair }
+import ./choice { Repair, patterns_of }
 import ./entries { Pattern, Word }
 import ./matcher { Matcher }
 import ./mistakes { Mistake }
+import ./outcome { fixes }
 import ./pruning
 import ./safety
 import ./ties { Tie }
@@ -13,39 +14,74 @@ pub data Plan {
   beyond_repair: List<List<Mistake>>,  // for each listed word
 }
 
-pub spec fn Plan.patterns(self) -> [Pattern] { @repairs.map(repair => repair.pattern) }
+// The findings are right, as far as the repairs rely on them.
+pub spec fn can_rely_on(findings: Findings, inputs: Inputs) -> Bool {
+  outcome.are_all_found(findings.mistakes, inputs)
+    and pruning.has_right_needs(inputs, findings)
+    and pruning.protects_all(inputs, findings)
+}
 
 pub fn plan(inputs: Inputs, findings: Findings) -> Plan {
-  proved require pruning.has_right_needs(inputs, findings), pruning.protects_all(inputs, findings)
+  proved require can_rely_on(findings, inputs)
 
   // No repair turns a correct gap of a trusted word into a mistake, even after pruning.
   claim every repair in result.repairs { safety.is_safe(repair.pattern, inputs) }
-  claim safety.spoil_nothing(result.patterns(), inputs, findings)
+  claim safety.spoil_nothing(patterns_of(result.repairs), inputs, findings)
+
+  // With all the repairs, just the mistakes beyond repair are left, and each repair wins a gap.
+  claim outcome.is_as_promised(inputs, patterns_of(result.repairs), result.beyond_repair)
 
   chosen = choice.choose(inputs, findings)
-  matcher = Matcher(chosen.map(repair => repair.pattern))
-  beyond_repair = List.filled_by(inputs.words.size, index => {
-    findings.mistakes[index].filter(
-      mistake => fixers(matcher, inputs.words[index], mistake).is_empty()
-    )
-  })
-
-  // The repairs that fix one mistake are like patterns that tie: one of them has to stay.
-  shared = ties_of(matcher, inputs.words, findings.mistakes)
-  is_dropped = ties.choose_removals(shared, List.filled(chosen.size, true))
-  var repairs = List<Repair>()
-  for id, repair in chosen {
-    if not is_dropped[id] { repairs.push(repair) }
-  }
-
-  planned = Plan { repairs: repairs.sorted_by(repair => -repair.fix_count), beyond_repair }
-  proof safety.harmless_if_safe(planned.patterns(), inputs, findings)
-  planned
+  repairs = most_fixes_first(needed(chosen, inputs.words, findings.mistakes))
+  beyond_repair = unfixed(Matcher(patterns_of(repairs)), inputs.words, findings.mistakes)
+  proof safety.harmless_if_safe(patterns_of(repairs), inputs, findings)
+  proof outcome.promised_if_settled(inputs, findings.mistakes, patterns_of(repairs), beyond_repair)
+  Plan { repairs, beyond_repair }
 }
 
-// Returns the ids of the repairs that fix the mistake. They're safe, so beating its digit is
-// enough.
+fn most_fixes_first(repairs: [Repair]) -> List<Repair> {
+  claim every repair: Repair { result.has(repair) == repairs.has(repair) }
+  claim every pattern: Pattern {
+    patterns_of(result).has(pattern) == patterns_of(repairs).has(pattern)
+  }
+
+  repairs.sorted_by(repair => -repair.fix_count)
+}
+
+// From the last to the first, drops each repair whose mistakes are all fixed by others that remain.
+fn needed(chosen: [Repair], words: [Word], by_word: [List<Mistake>]) -> List<Repair> {
+  require by_word.size == words.size
+
+  claim every repair in result { chosen.has(repair) }
+  claim every pattern in patterns_of(result) {
+    outcome.has_own_mistake(pattern, patterns_of(result), words, by_word)
+  }
+
+  // The repairs that fix one mistake are like patterns that tie: one of them has to stay.
+  shared = ties_of(Matcher(patterns_of(chosen)), words, by_word)
+  is_dropped = ties.choose_removals(shared, List.filled(chosen.size, true))
+  var kept = List<Repair>()
+  for id, repair in chosen {
+    invariant every each in kept {
+      any seen in 0..id { not is_dropped[seen] and chosen[seen] == each }
+    }
+
+    if not is_dropped[id] { kept.push(repair) }
+  }
+
+  kept
+}
+
+spec fn are_fixers(ids: [Size], repairs: [Pattern], word: Word, mistake: Mistake) -> Bool {
+  ids.all(id => id < repairs.size)
+    and every id, repair in repairs { ids.has(id) == fixes(repair, word, mistake) }
+}
+
+// Returns the ids of the repairs that fix the mistake.
 fn fixers(repairs: Matcher, word: Word, mistake: Mistake) -> Tie {
+  claim are_fixers(result, repairs.patterns, word, mistake)
+  claim result.is_empty() == not repairs.patterns.any(repair => fixes(repair, word, mistake))
+
   :patterns(verdict) = mistake.cause else return []
   repairs.votes(word.letters)
     .filter(vote => vote.gap == mistake.gap and vote.digit > verdict.digit)
@@ -54,6 +90,14 @@ fn fixers(repairs: Matcher, word: Word, mistake: Mistake) -> Tie {
 
 // Returns the fixers of each mistake that has any.
 fn ties_of(repairs: Matcher, words: [Word], by_word: [List<Mistake>]) -> List<Tie> {
+  require by_word.size == words.size
+
+  claim every tie in result {
+    tie.size > 0 and any index, word in words {
+      by_word[index].any(mistake => are_fixers(tie, repairs.patterns, word, mistake))
+    }
+  }
+
   var found = List<Tie>()
   for index, word in words {
     for mistake in by_word[index] {
@@ -63,6 +107,19 @@ fn ties_of(repairs: Matcher, words: [Word], by_word: [List<Mistake>]) -> List<Ti
   }
 
   found
+}
+
+fn unfixed(repairs: Matcher, words: [Word], by_word: [List<Mistake>]) -> List<List<Mistake>> {
+  require by_word.size == words.size
+
+  claim result.size == words.size
+  claim every index, word in words {
+    outcome.are_unfixed(result[index], by_word[index], word, repairs.patterns)
+  }
+
+  List.filled_by(words.size, index => {
+    by_word[index].filter(mistake => fixers(repairs, words[index], mistake).is_empty())
+  })
 }
 
 pub fn Plan.correct_word_count(self) -> Int { @beyond_repair.count(left => left.is_empty()) }

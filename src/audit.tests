@@ -72,7 +72,7 @@ test "the report names just the entries that can be pruned" (sample: Sample) {
   language = sample.language()
   inputs = inputs_of(language, sample.word_list())
   findings = run(inputs)
-  printed = report.text(inputs, findings)
+  printed = report.text(inputs, findings, none)
   kept = pruned(language, findings)
   expect without_section(language.patterns, printed, "Redundant patterns") == kept.patterns
   expect without_section(language.exceptions, printed, "Needless exceptions") == kept.exceptions

@@ -12,6 +12,13 @@ pub data Repair { pattern: Pattern, kind: Kind, fix_count: Int, word: Size, gap:
 
 pub fn patterns_of(repairs: [Repair]) -> List<Pattern> { repairs.map(repair => repair.pattern) }
 
+// No repair has the letters and dots of an original pattern, or of another repair.
+pub spec fn are_new(repairs: [Repair], patterns: [Pattern]) -> Bool {
+  repairs.all_distinct(repair => fragment_of(repair.pattern)) and every repair in repairs {
+    patterns.all(pattern => fragment_of(pattern) != fragment_of(repair.pattern))
+  }
+}
+
 // No pattern can change what an exception does.
 fn candidates_for(word: Word, mistake: Mistake) -> List<Candidate> {
   :patterns(verdict) = mistake.cause else return []
@@ -83,24 +90,29 @@ pub fn choose(inputs: Inputs, findings: Findings) -> List<Repair> {
   proved require pruning.has_right_needs(inputs, findings)
 
   claim every repair in result { safety.is_safe(repair.pattern, inputs) }
+  claim are_new(result, inputs.matcher.patterns)
 
   safe = safe_candidates(inputs, findings)
   var taken = Set.of(inputs.matcher.patterns.map(fragment_of))
   var chosen = Map<Fragment, Marks>(), repairs = List<Repair>()
   for index, word in inputs.words {
+    invariant every repair in repairs { safety.is_safe(repair.pattern, inputs) }
+    invariant every repair in repairs { taken.has(fragment_of(repair.pattern)) }
+    invariant every pattern in inputs.matcher.patterns { taken.has(fragment_of(pattern)) }
+
     for mistake in findings.mistakes[index] {
+      invariant every repair in repairs { safety.is_safe(repair.pattern, inputs) }
+      invariant every repair in repairs { taken.has(fragment_of(repair.pattern)) }
+      invariant every pattern in inputs.matcher.patterns { taken.has(fragment_of(pattern)) }
+
       options = candidates_for(word, mistake)
       if is_fixed(options, chosen) { continue }
       (best, fix_count) = best_option(options, safe, taken) else continue
       taken.add(best.fragment())
       chosen[best.fragment()] = best.marks
-      repairs.push(Repair {
-        pattern: best.pattern(word.place),
-        kind: mistake.kind,
-        fix_count,
-        word: index,
-        gap: mistake.gap,
-      })
+      pattern = best.pattern(word.place)
+      prove safety.is_safe(pattern, inputs)
+      repairs.push(Repair { pattern, kind: mistake.kind, fix_count, word: index, gap: mistake.gap })
     }
   }
 

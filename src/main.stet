@@ -61,15 +61,24 @@ fn read_inputs(options: Options) -> Inputs {
   }
 }
 
+fn repaired_text(inputs: Inputs, plan: Plan) -> Text {
+  source.with_patterns(inputs.pattern_text, plan.repairs.map(repair => repair.pattern.text))
+}
+
 fn save_repairs(path: Path, inputs: Inputs, findings: Findings) -> Plan {
   proved require repairs.can_rely_on(findings, inputs)
+
+  // It succeeds only if the pattern file's text was saved, with the repairs that it returns.
+  claim if succeeds {
+    repairs.plan(inputs, findings) returned result
+      and io.save_new(path, repaired_text(inputs, result).bytes, _) returned _
+  }
 
   // Saving checks this too, but only after the search, and it may first find the disk full.
   if io.exists(path) { fail io.error(path, :exists) }
 
   plan = repairs.plan(inputs, findings)
-  added = plan.repairs.map(repair => repair.pattern.text)
-  io.save_new(path, source.with_patterns(inputs.pattern_text, added))
+  io.save_new(path, repaired_text(inputs, plan))
   plan
 }
 
@@ -81,12 +90,14 @@ fn main() -> u8 {
   // What's audited has each digit, dot and hyphen where it was written.
   claim before audit.run(audited) { audited.is_as_written() }
 
-  // The exit code says whether every listed word is hyphenated correctly, unless the report is
-  // lost.
+  // The exit code says whether every listed word is hyphenated correctly, unless the repaired
+  // file isn't saved or the report is lost.
   claim read_inputs called or cli.read failed _
   claim after read_inputs(_) returned audited {
     is_correct = audited.words.all(word => audited.hyphenates_correctly(word))
-    if io.write_stdout failed _ {
+    if save_repairs failed _ {
+      result is 2 | 3
+    } else if io.write_stdout failed _ {
       result is 3 | 141
     } else {
       result == if is_correct { 0 } else { 1 }
@@ -100,14 +111,38 @@ fn main() -> u8 {
 
   // An audit ends with 0 or 1 only if its whole report was written.
   claim after read_inputs(_) returned audited {
-    result > 1 or any audit.run(_) returned found {
-      io.write_stdout(report.text(audited, found).bytes) returned _
+    result > 1 or save_repairs called or any audit.run(_) returned found {
+      io.write_stdout(report.text(audited, found, none).bytes) returned _
     }
+  }
+
+  claim after save_repairs(_, audited, found) returned planned {
+    result > 1 or io.write_stdout(report.text(audited, found, planned).bytes) returned _
   }
 
   // Bad input gets no report.
   claim if read_inputs failed _ {
     result == 2 and Console.print never called and io.write_stdout never called
+  }
+
+  // No existing file is changed, and a new one is saved only for --repair, and for good input.
+  claim never uses files except [files.read, io.save_new]
+  claim before io.save_new(_, _, _) {
+    any read_inputs(given) returned _ { given.repair is not none }
+  }
+
+  // With --repair, a report is printed only once this audit's repairs are saved.
+  claim before save_repairs(_, audited, found) {
+    read_inputs returned audited and audit.run returned found
+  }
+
+  claim before io.write_stdout(_) {
+    any read_inputs(given) returned _ { given.repair is none or save_repairs returned _ }
+  }
+
+  // The code is 2 if the file exists, and 3 if it can't be written.
+  claim after save_repairs(_, _, _) failed io.Error(e) {
+    result == (if e.reason is :exists { 2 } else { 3 })
   }
 
   options = cli.read<Options>("hyphaudit") catch e { return cli.report(e) }
@@ -120,6 +155,10 @@ fn main() -> u8 {
   }
 
   findings = audit.run(inputs)
+  prove inputs.words.size > 0
+  prove (findings.faulty_word_count() == 0)
+    == inputs.words.all(word => inputs.hyphenates_correctly(word))
+
   var plan: Plan? = none
   if options.repair is some(file) {
     plan = save_repairs(file.path(), inputs, findings) catch e {

@@ -1,5 +1,6 @@
 // Settles which of the chosen repairs are needed, and which mistakes they leave.
 import ./audit { Findings, Inputs }
+import ./candidates { fragment_of }
 import ./choice { Repair, patterns_of }
 import ./entries { Pattern, Word }
 import ./matcher { Matcher }
@@ -31,6 +32,9 @@ pub fn plan(inputs: Inputs, findings: Findings) -> Plan {
   // With all the repairs, just the mistakes beyond repair are left, and each repair wins a gap.
   claim outcome.is_as_promised(inputs, patterns_of(result.repairs), result.beyond_repair)
 
+  // TeX would accept them.
+  claim choice.are_new(result.repairs, inputs.matcher.patterns)
+
   chosen = choice.choose(inputs, findings)
   repairs = most_fixes_first(needed(chosen, inputs.words, findings.mistakes))
   beyond_repair = unfixed(Matcher(patterns_of(repairs)), inputs.words, findings.mistakes)
@@ -39,7 +43,12 @@ pub fn plan(inputs: Inputs, findings: Findings) -> Plan {
   Plan { repairs, beyond_repair }
 }
 
+spec fn are_distinct(repairs: [Repair]) -> Bool {
+  repairs.all_distinct(repair => fragment_of(repair.pattern))
+}
+
 fn most_fixes_first(repairs: [Repair]) -> List<Repair> {
+  claim if are_distinct(repairs) { are_distinct(result) }
   claim every repair: Repair { result.has(repair) == repairs.has(repair) }
   claim every pattern: Pattern {
     patterns_of(result).has(pattern) == patterns_of(repairs).has(pattern)
@@ -53,6 +62,7 @@ fn needed(chosen: [Repair], words: [Word], by_word: [List<Mistake>]) -> List<Rep
   require by_word.size == words.size
 
   claim every repair in result { chosen.has(repair) }
+  claim if are_distinct(chosen) { are_distinct(result) }
   claim every pattern in patterns_of(result) {
     outcome.has_own_mistake(pattern, patterns_of(result), words, by_word)
   }
@@ -62,6 +72,7 @@ fn needed(chosen: [Repair], words: [Word], by_word: [List<Mistake>]) -> List<Rep
   is_dropped = ties.choose_removals(shared, List.filled(chosen.size, true))
   var kept = List<Repair>()
   for id, repair in chosen {
+    invariant if are_distinct(chosen) { are_distinct(kept) }
     invariant every each in kept {
       any seen in 0..id { not is_dropped[seen] and chosen[seen] == each }
     }

@@ -6,7 +6,7 @@ import ./matcher { Verdict }
 import ./mistakes { Cause, Kind }
 import ./repairs { Plan }
 
-pub fn text(inputs: Inputs, findings: Findings, plan: Plan? = none) -> Text {
+pub fn text(inputs: Inputs, findings: Findings, plan: Plan?) -> Text {
   var out = ""
   add_section(edit out, "Wrong breaks", mistake_lines(inputs, findings, :wrong))
   add_section(edit out, "Missed breaks", mistake_lines(inputs, findings, :missed))

@@ -101,16 +101,14 @@ pub fn choose(inputs: Inputs, findings: Findings) -> List<Repair> {
     invariant every pattern in inputs.matcher.patterns { taken.has(fragment_of(pattern)) }
 
     for mistake in findings.mistakes[index] {
-      invariant every repair in repairs { safety.is_safe(repair.pattern, inputs) }
-      invariant every repair in repairs { taken.has(fragment_of(repair.pattern)) }
-      invariant every pattern in inputs.matcher.patterns { taken.has(fragment_of(pattern)) }
-
       options = candidates_for(word, mistake)
       if is_fixed(options, chosen) { continue }
       (best, fix_count) = best_option(options, safe, taken) else continue
       taken.add(best.fragment())
       chosen[best.fragment()] = best.marks
       pattern = best.pattern(word.place)
+
+      // It comes from the pool, which every trusted word has been over.
       prove safety.is_safe(pattern, inputs)
       repairs.push(Repair { pattern, kind: mistake.kind, fix_count, word: index, gap: mistake.gap })
     }

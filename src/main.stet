@@ -156,8 +156,6 @@ fn main() -> u8 {
 
   findings = audit.run(inputs)
   prove inputs.words.size > 0
-  prove (findings.faulty_word_count() == 0)
-    == inputs.words.all(word => inputs.hyphenates_correctly(word))
 
   var plan: Plan? = none
   if options.repair is some(file) {

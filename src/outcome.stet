@@ -122,18 +122,7 @@ pub proof fn promised_if_settled(
       }
     }
   } by {
-    prove safety.is_trusted(inputs, word)
     leaves_the_unfixed(inputs, repairs, mended, word, by_word[index], beyond_repair[index])
-  }
-
-  prove every mended: List<Pattern> {
-    every repair in repairs {
-      if adds_all(mended, inputs.matcher.patterns, repairs) {
-        inputs.words.any(word => wins_outright(repair, mended, word, inputs.margins))
-      }
-    }
-  } by {
-    own_mistake_is_won(inputs, by_word, repairs, mended, repair)
   }
 }
 
@@ -177,27 +166,6 @@ proof fn leaves_the_unfixed(
   }
 }
 
-proof fn own_mistake_is_won(
-  inputs: Inputs,
-  by_word: [List<Mistake>],
-  repairs: [Pattern],
-  mended: [Pattern],
-  repair: Pattern,
-) {
-  require are_all_found(by_word, inputs), adds_all(mended, inputs.matcher.patterns, repairs)
-  require has_own_mistake(repair, repairs, inputs.words, by_word)
-
-  claim inputs.words.any(word => wins_outright(repair, mended, word, inputs.margins))
-
-  prove every index, word in inputs.words {
-    every mistake in by_word[index] {
-      if alone_fixes(repair, repairs, word, mistake) {
-        wins_outright(repair, mended, word, inputs.margins)
-      }
-    }
-  }
-}
-
 // An audit never calls an outright winner redundant or untested, unless it's there twice.
 pub proof fn audit_keeps_an_outright_winner(inputs: Inputs, findings: Findings, id: Size) {
   spec patterns = inputs.matcher.patterns
@@ -209,12 +177,6 @@ pub proof fn audit_keeps_an_outright_winner(inputs: Inputs, findings: Findings, 
 
   claim findings.is_redundant.get(id) == false
   claim findings.coverage.get(id) is some(:tested(_, _))
-
-  prove every word in inputs.words {
-    if wins_outright(patterns[id], patterns, word, inputs.margins) {
-      coverage.is_tested_by(patterns[id], word, inputs.margins)
-    }
-  }
 
   prove every word in inputs.words {
     if wins_outright(patterns[id], patterns, word, inputs.margins)

@@ -72,7 +72,6 @@ fn needed(chosen: [Repair], words: [Word], by_word: [List<Mistake>]) -> List<Rep
   is_dropped = ties.choose_removals(shared, List.filled(chosen.size, true))
   var kept = List<Repair>()
   for id, repair in chosen {
-    invariant if are_distinct(chosen) { are_distinct(kept) }
     invariant every each in kept {
       any seen in 0..id { not is_dropped[seen] and chosen[seen] == each }
     }

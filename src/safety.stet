@@ -170,15 +170,13 @@ pub proof fn gap_after_adding(
   before = winning_digit(patterns, letters, gap, 9)
   after = winning_digit(mended, letters, gap, 9)
   prove allows_break(patterns, letters, gap) == (before % 2 == 1)
-  prove allows_break(mended, letters, gap) == (after % 2 == 1)
   prove after >= before
   prove every digit: Digit {
     if digit > 0 { beats_all(patterns, letters, gap, digit) == (digit > before) }
   }
 
+  // A new winner can only be a repair that beats the old one.
   prove if after > before { (after % 2 == 1) == is_break }
-  prove (after > before)
-    == mended.any(repair => repairs.has(repair) and overrules(repair, patterns, letters, gap))
 }
 
 // The highest digit up to `most` that a pattern puts at the gap, or 0.

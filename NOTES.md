@@ -89,4 +89,5 @@ None.
   before `\endinput`, or else at the end of the file. Their lines end as the file's first line does.
 - With `--repair`, bad input is reported first, and then a file that exists. A folder or a link with
   that name counts, even a broken link.
-- The repaired file is saved before the report is printed, and stays if the report is then lost.
+- The repaired file is saved before the report is printed, and stays if the report is then lost. A
+  run that's killed while saving may leave a hidden temporary file beside it.

@@ -2,7 +2,7 @@
 
 Runs a language's hyphenation patterns and exceptions over a trusted word list. It reports wrong
 and missed breaks with the patterns responsible, needless exceptions, redundant patterns and
-untested patterns.
+untested patterns. It can also suggest repairs, and write a repaired pattern file.
 
     stet build -o tmp/hyphaudit
     cd example
@@ -36,7 +36,7 @@ Untested patterns (1)
 
 ## Usage
 
-    hyphaudit PATTERNS WORDS [EXCEPTIONS] [--left-min N] [--right-min N]
+    hyphaudit PATTERNS WORDS [EXCEPTIONS] [--left-min N] [--right-min N] [--repair FILE]
 
 - Files are UTF-8, with entries between whitespace and comments after `%`. TeX's `\patterns{…}`,
   `\hyphenation{…}` and `\endinput` are understood. Other TeX commands and `^^` escapes are refused.
@@ -50,7 +50,8 @@ Untested patterns (1)
 - `--left-min` and `--right-min` are the fewest letters before and after a break, 1 by default. Gaps
   nearer the ends are ignored, so every finding, and all that's said below, is about the other gaps.
 - The exit code is 0 if every word is hyphenated correctly, 1 if there's a wrong or missed break,
-  2 for bad input, and 3 if the report couldn't all be written. A closed pipe gives 141.
+  2 for bad input or a FILE that exists, and 3 if FILE or the report couldn't all be written. A
+  closed pipe gives 141.
 
 The redundant patterns can be deleted together, and the needless exceptions with them. Do that
 before you edit other patterns, or audit again. If you delete only some of the needless exceptions,
@@ -58,6 +59,32 @@ start with those marked "replaced". Don't delete untested patterns: the list say
 
 Deleting redundant patterns can change the breaks of words that are neither listed nor excepted.
 The same word in another encoding counts as a different word.
+
+## Repairs
+
+`--repair FILE` finds new patterns that fix mistakes and spoil no *trusted word*: a listed word, or
+an exception that isn't replaced. With `--repair new.txt`, the report above ends:
+
+```
+Repairs (2)
+  .tab2le.  fixes 1 wrong, as at tab|le (words.txt:2)
+  .pa1per.  fixes 1 missed, as at pa|per (words.txt:4)
+
+3 of 5 words hyphenated correctly, with 14 patterns and 2 exceptions.
+With 2 repairs: 5 of 5 words.
+```
+
+**Repairs can change the breaks of unlisted words,** for better or worse, and of gaps outside the
+margins. So list the words that matter, and give margins no wider than the typesetter's.
+
+- FILE has all of the pattern file's text, with the repairs added one to a line, inside the last
+  `\patterns` group if there is one. It has to be a new file. If it exists or can't be written,
+  there's no report.
+- Any mistakes that are left are listed under "Beyond repair". Those include a mistake that's blamed
+  on an exception, one with a winning 9, and one at a gap where two listings of a word disagree.
+- The other findings, and exit codes 0 and 1, still describe the original patterns.
+- You can keep any or all of the repairs, and still delete the redundant patterns and needless
+  exceptions. NOTES.md says how repairs are chosen.
 
 ## What's proved
 
@@ -89,13 +116,27 @@ The findings, for any patterns, words and exceptions, and a typesetter that comp
 - A pattern that matches no listed word is untested. The only other untested patterns are those with
   no digit where a listed word could break. No untested pattern is redundant.
 
-The exit code of a run that finishes is 2, with no report, if a file is refused. Once the files are
-accepted, it's 0 if every listed word is hyphenated correctly, and otherwise 1, provided that the
-whole report was written. If it wasn't, the code is 3 or 141. No audit exits with 0 unless it had at
-least one word, and a list is called empty only if no word was read from it.
+The repairs, as patterns, before they're written out as text:
 
-src/notation.stet and src/meaning.stet define these terms, and the claims begin in src/main.stet,
-src/source.stet and src/audit.stet. They take Stet's Unicode tables as given.
+- Adding any or all of them never turns a correct gap of a trusted word into a mistake, even once
+  redundant patterns and needless exceptions are deleted as above.
+- With all of them added, in any order, the mistakes are just those beyond repair.
+- Each then wins some gap of a listed word by itself, so an audit calls none redundant or untested.
+- None has the letters and dots of an original pattern, or of another repair.
+
+Apart from reading files, the program only ever saves a new one, by a call of Stet's that refuses a
+name that exists. It does so only with `--repair`, after the input is accepted, and prints no report
+unless that succeeded. Otherwise the exit code is 2 if the name exists, and 3 for any other failure.
+
+The exit code of a run that finishes is 2, with no report, if an input is refused. Once the inputs
+are accepted and any FILE is saved, it's 0 if every listed word is hyphenated correctly, and
+otherwise 1, provided that the whole report was written. If it wasn't, the code is 3 or 141. No audit
+exits with 0 unless it had at least one word, and a list is called empty only if no word was read
+from it.
+
+src/notation.stet, src/meaning.stet, src/safety.stet and src/outcome.stet define these terms, and the
+claims begin in src/main.stet, src/source.stet, src/audit.stet and src/repairs.stet. They take
+Stet's Unicode tables as given.
 
 ## What's only tested
 
@@ -106,7 +147,14 @@ src/source.stet and src/audit.stet. They take Stet's Unicode tables as given.
 - After they end: the text of the report and of error messages. The command's whole report is
   compared with a slow model's on generated languages, which have capitals, combining marks and
   look-alike letters, and test/large.py prunes 25,000 patterns by the printed report.
+- Which repairs are chosen and dropped, their order, counts and examples, and so that any is found at
+  all. These are compared with the slow model's too.
+- FILE's text: that it keeps the original's, and that each repair in it is read back as the pattern
+  that the proofs are about. test/large_repair.py audits a repaired file with 500,000 words.
+- That FILE gets the name given, and is whole or absent after a full disk, a kill or a power loss,
+  and that only one of two runs at once can save it.
 
 Nothing proves that a run finishes. Indexes and sums are checked at run time, and a failed check
 stops the program. A list of 500,000 words takes about 10 seconds, and from 250 MB if they're all
-correct to about 1 GB if they're all wrong.
+correct to about 1 GB if they're all wrong. With `--repair` it takes about 20 seconds for 40,000
+mistakes, and a minute and 1.5 GB for 2.6 million.

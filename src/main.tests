@@ -548,3 +548,12 @@ test "the example prints what the README shows" with scenarios {
     expect run.exit_code == 1 and readme.contains("```\n{run.stdout}```")
   })
 }
+
+test "the example's repairs are those that the README shows" with scenarios {
+  with_files("", "", () => {
+    for (name, contents) in example { write_file(name, contents) }
+    run = run_command("patterns.txt words.txt exceptions.txt --repair new.txt")
+    (_, some(end)) = run.stdout.cut_text("Repairs (") else panic("there are no repairs")
+    expect run.exit_code == 1 and readme.contains("```\nRepairs ({end}```")
+  })
+}

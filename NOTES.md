@@ -1,7 +1,10 @@
 # Notes
 
 ## Open questions about the spec
-None.
+- What should `--add-exceptions` do for a word whose listings disagree, as `re-cord` and `rec-ord`
+  do? The ticket gives the first with a mistake beyond repair an exception, but that can spoil a gap
+  that's correct in another listing, against rule 11. The rule is kept: such a listing is passed
+  over, and the word gets no exception unless a later listing's spoils nothing.
 
 ## Rules that must always hold
 1. At each gap the highest matching digit wins, and only an odd one allows a break.
@@ -20,10 +23,12 @@ None.
     correctly.
 11. Adding any or all of the repairs never turns a correct gap of a trusted word into a mistake, even
     once the redundant patterns and needless exceptions are deleted. The trusted words are the
-    listed words and the exceptions that aren't replaced, each with its own breaks.
+    listed words and the exceptions that aren't replaced, each with its own breaks. New exceptions
+    are repairs too.
 12. Auditing the repaired file, with the same words, exceptions and margins, finds just the mistakes
-    beyond repair, and calls no repair redundant or untested.
+    beyond repair, and calls no repair redundant or untested, and no new exception needless.
 13. No existing file is ever changed.
+14. `--add-exceptions` never changes which patterns are added.
 
 ## Other rules
 - Case is ignored a character at a time, and nothing is composed or decomposed, before or after. So
@@ -81,12 +86,18 @@ None.
   the one that begins first.
 - Finally, from the last chosen to the first, a repair is dropped if others that remain fix all its
   mistakes.
+- With `--add-exceptions`, each listing that still has a mistake then becomes an exception, spelled
+  as it's listed, in the list's order. It's passed over if its word has an exception already, old or
+  new, or if another listing of the word is correct at a gap where this one has a mistake.
 - A mistake that no repair fixes is beyond repair, as is any that's blamed on an exception. These are
   listed in the order taken.
-- The repairs that fix most come first, and equals in the order chosen. Each one's example is the
-  mistake that it was chosen for.
-- The repairs go, in that order, at the end of the last `\patterns` group. If there's none, they go
-  before `\endinput`, or else at the end of the file. Their lines end as the file's first line does.
+- The new patterns that fix most come first, and equals in the order chosen. Each one's example is
+  the mistake that it was chosen for. New exceptions come after them.
+- The new patterns go, in that order, at the end of the last `\patterns` group. If there's none, they
+  go before `\endinput`, or else at the end of the file. Their lines end as the file's first line does.
+- Any new exceptions then go in one new `\hyphenation` group, just before `\endinput`, or else at the
+  end of the file. `\hyphenation{`, each exception and `}` have a line each, which ends in the same way.
+- `--add-exceptions` without `--repair` is refused before any file is read.
 - With `--repair`, bad input is reported first, and then a file that exists. A folder or a link with
   that name counts, even a broken link.
 - The repaired file is saved before the report is printed, and stays if the report is then lost. A

@@ -1,13 +1,26 @@
-// Adds patterns to a pattern file's text, and keeps all that's there.
+// Adds patterns and exceptions to a pattern file's text, and keeps all that's there.
 part of source
 
 // Returns the text with each pattern on a line of its own, where it will be read as a pattern. The
 // text has to be one that `parse_patterns` accepts.
 pub fn with_patterns(text: Str, added: [Text]) -> Text {
   if added.is_empty() { return text }
+  with_lines_at(text, end_of_patterns(with_line_feeds(text)), added)
+}
+
+// Returns the text with the exceptions in a new group, after every entry that's read. The text has
+// to be one that `parse_patterns` accepts.
+pub fn with_exceptions(text: Str, added: [Text]) -> Text {
+  if added.is_empty() { return text }
+  var group: List<Text> = [`\hyphenation{`]
+  group.extend(added)
+  group.push(`}`)
+  with_lines_at(text, end_of_input(with_line_feeds(text)), group)
+}
+
+fn with_lines_at(text: Str, at: Int, added: [Text]) -> Text {
   ending = first_line_ending(text)
   lines = "{added.join(ending)}{ending}"
-  at = end_of_patterns(with_line_feeds(text))
 
   // A line is split only if something comes before that point in it.
   before = text[..at].trim_end_chars(indentation)
@@ -41,6 +54,13 @@ fn end_of_patterns(text: Str) -> Int {
   }
 
   if brace is some(at) { offset_of(text, found, at) } else { text.size }
+}
+
+// Returns the offset of \endinput, or else of the end.
+fn end_of_input(text: Str) -> Int {
+  found = tokens("", text)
+  at = found.find_where(token => token.text == `\endinput`) else return text.size
+  offset_of(text, found, at)
 }
 
 // Returns where the token at `index` begins. Only whitespace or a byte-order mark can come before a

@@ -159,3 +159,46 @@ test "added patterns are read in order, and nothing else changes, however the fi
   expect lines.has("q1") and lines.has("z2")
   if runs.any(((run, _)) => run is :patterns) { expect longer[end..].trim().starts_with(`}`) }
 }
+
+// As in `added_to`, a slash stands for a line feed.
+fn excepted_in(text: Str) -> Text {
+  with_exceptions(text.replace("/", "\n"), ["X-y", "z"]).replace("\n", "/")
+}
+
+test "exceptions are added in a group of their own, where the input ends" {
+  group = `\hyphenation{/X-y/z/}/`
+  expect excepted_in("") == group
+  expect excepted_in(each("a1", "a1/")) == "a1/{group}"
+  expect excepted_in(`a1 % \endinput`) == `a1 % \endinput/` + group
+  expect excepted_in(`\patterns{}\hyphenation{a}b1/`) == `\patterns{}\hyphenation{a}b1/` + group
+  expect excepted_in(`a1/  \endinput/\endinput`) == "a1/{group}  \\endinput/\\endinput"
+  expect excepted_in(`\patterns{}\endinput a1`) == `\patterns{}/` + group + `\endinput a1`
+}
+
+test "the lines of added exceptions end as those of added patterns do" {
+  end = each("\n", "\r\n", "\r")
+  expect with_exceptions(with_patterns("a1{end}b1\n\\endinput\r\n", ["x1"]), ["y-z"])
+    == "a1{end}b1\nx1{end}\\hyphenation\{{end}y-z{end}}{end}\\endinput\r\n"
+}
+
+test "added exceptions are read last, and nothing else changes, however the file is laid out" (
+  runs: List<(Run, List<Separator>)>,
+  is_ended: Bool,
+) {
+  Layout { text, patterns, words } = lay_out(runs, is_ended)
+  expect with_exceptions(text, []) == text
+
+  // Cutting the group out of the new text leaves the old, but for a line that had to be ended.
+  longer = with_exceptions(text, ["Q-q", "z"])
+  end = first_line_ending(text)
+  (before, some(after)) =
+    longer.cut_text("\\hyphenation\{{end}Q-q{end}z{end}}{end}") else panic("the group isn't there")
+  expect text == before + after or text == before.trim_suffix(end) + after
+  expect after.trim() == if is_ended { "\\endinput\nx1y" } else { "" }
+
+  // The old entries even keep their lines.
+  found = parse_patterns("p", longer).words
+  expect patterns_in(longer) == patterns
+  expect found[..words.size].map(word => "{word.text} {word.place}") == words
+  expect found[words.size..].map(word => word.text) == ["Q-q", "z"]
+}

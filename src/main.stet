@@ -70,14 +70,14 @@ fn save_repairs(path: Path, inputs: Inputs, findings: Findings) -> Plan {
 
   // It succeeds only if the pattern file's text was saved, with the repairs that it returns.
   claim if succeeds {
-    repairs.plan(inputs, findings) returned result
+    repairs.plan(inputs, findings, false) returned result
       and io.save_new(path, repaired_text(inputs, result).bytes, _) returned _
   }
 
   // Saving checks this too, but only after the search, and it may first find the disk full.
   if io.exists(path) { fail io.error(path, :exists) }
 
-  plan = repairs.plan(inputs, findings)
+  plan = repairs.plan(inputs, findings, false)
   io.save_new(path, repaired_text(inputs, plan))
   plan
 }

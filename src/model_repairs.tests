@@ -104,3 +104,37 @@ pub fn Job.repairs(self) -> List<Choice> {
 pub fn Job.beyond_repair(self, repairs: [Choice]) -> List<Slip> {
   @slips().filter(slip => not repairs.any(repair => repair.fixes.has(slip)))
 }
+
+// The positions of the listings that become exceptions, after these repairs. It tries each one on
+// every trusted word.
+pub fn Job.exceptions(self, repairs: [Choice]) -> List<Int> {
+  left = @beyond_repair(repairs)
+  trusted = @trusted()
+  var chosen = List<Int>(), excepted = @language.exceptions.map(spelling)
+  for index, word in @words {
+    if not left.any(slip => slip.word == index) or excepted.has(spelling(word)) { continue }
+    tried = Language { ..@language, exceptions: @language.exceptions + [word] }
+    if trusted.any(other => spoils(@language, tried, other)) { continue }
+    chosen.push(index)
+    excepted.push(spelling(word))
+  }
+
+  chosen
+}
+
+pub fn spoils(before: Language, after: Language, word: Str) -> Bool {
+  (had, has) = (before.breaks(word), after.breaks(word))
+  before.gaps(word)
+    .any(gap => had.has(gap) == has_hyphen(word, gap) and has.has(gap) != had.has(gap))
+}
+
+// The mistakes that are left once the repairs, and the listings at these positions, are added.
+pub fn Job.left_after(self, repairs: [Choice], excepted: [Int]) -> List<Slip> {
+  language = Language {
+    ..@language,
+    patterns: @language.patterns + repairs.map(repair => repair.text),
+    exceptions: excepted.map(index => @words[index]) + @language.exceptions,
+  }
+
+  Job { language, words: @words }.slips()
+}

@@ -3,6 +3,8 @@ import ./audit { Findings, Inputs }
 import ./candidates { fragment_of }
 import ./choice { Repair, patterns_of }
 import ./entries { Pattern, Word }
+import ./exceptions { Exceptions }
+import ./finishing
 import ./matcher { Matcher }
 import ./mistakes { Mistake }
 import ./outcome { fixes }
@@ -11,7 +13,8 @@ import ./safety
 import ./ties { Tie }
 
 pub data Plan {
-  repairs: List<Repair>,               // those that fix most come first
+  repairs: List<Repair>,               // the new patterns, with those that fix most first
+  exceptions: List<Word>,              // the new exceptions, in the list's order
   beyond_repair: List<List<Mistake>>,  // for each listed word
 }
 
@@ -22,7 +25,7 @@ pub spec fn can_rely_on(findings: Findings, inputs: Inputs) -> Bool {
     and pruning.protects_all(inputs, findings)
 }
 
-pub fn plan(inputs: Inputs, findings: Findings) -> Plan {
+pub fn plan(inputs: Inputs, findings: Findings, adds_exceptions: Bool) -> Plan {
   proved require can_rely_on(findings, inputs)
 
   // No repair turns a correct gap of a trusted word into a mistake, even after pruning.
@@ -37,10 +40,14 @@ pub fn plan(inputs: Inputs, findings: Findings) -> Plan {
 
   chosen = choice.choose(inputs, findings)
   repairs = most_fixes_first(needed(chosen, inputs.words, findings.mistakes))
-  beyond_repair = unfixed(Matcher(patterns_of(repairs)), inputs.words, findings.mistakes)
+  left = unfixed(Matcher(patterns_of(repairs)), inputs.words, findings.mistakes)
   proof safety.harmless_if_safe(patterns_of(repairs), inputs, findings)
-  proof outcome.promised_if_settled(inputs, findings.mistakes, patterns_of(repairs), beyond_repair)
-  Plan { repairs, beyond_repair }
+  proof outcome.promised_if_settled(inputs, findings.mistakes, patterns_of(repairs), left)
+  if not adds_exceptions { return Plan { repairs, exceptions: [], beyond_repair: left } }
+
+  exceptions = finishing.choose(inputs, left)
+  beyond_repair = finishing.unfixed(Exceptions(exceptions), inputs.words, left)
+  Plan { repairs, exceptions, beyond_repair }
 }
 
 spec fn are_distinct(repairs: [Repair]) -> Bool {

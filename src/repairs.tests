@@ -1,10 +1,10 @@
 import ./model { Language, has_hyphen }
-import ./model_repairs { Job, Slip }
-import ./samples { Sample, inputs_of, pruned }
+import ./model_repairs { Job, Slip, spoils }
+import ./samples { Sample, Stubborn, inputs_of, pruned }
 
-fn plan_for(language: Language, words: [Text]) -> Plan {
+fn plan_for(language: Language, words: [Text], adds_exceptions: Bool = false) -> Plan {
   inputs = inputs_of(language, words)
-  plan(inputs, audit.run(inputs))
+  plan(inputs, audit.run(inputs), adds_exceptions)
 }
 
 fn language_of(patterns: Str) -> Language {
@@ -71,6 +71,87 @@ test "a second audit finds just what's beyond repair, and needs every repair" (s
   repaired = Language { ..language, patterns: language.patterns + found.texts() }
   second = audit.run(inputs_of(repaired, words))
   expect slips_of(second.mistakes) == slips_of(found.beyond_repair)
+  for id in language.patterns.size..repaired.patterns.size {
+    expect not second.is_redundant[id] and second.coverage[id] is :tested(_, _)
+  }
+}
+
+fn Plan.exception_names(self) -> List<Text> { @exceptions.map(word => "{word.text} {word.place}") }
+
+fn finished(patterns: Str, words: [Text]) -> Plan {
+  plan_for(language_of(patterns), words, adds_exceptions: true)
+}
+
+test "a word gets one exception, spelled as it's first listed, and only on request" {
+  words: List<Text> = ["pub-lic", "Ta-ble", "blue", "ta-ble"]
+  expect finished("b9l", words).exception_names() == ["Ta-ble w:2", "blue w:3"]
+  expect finished("b9l", words).correct_word_count() == 4
+  expect plan_for(language_of("b9l"), words).exceptions.is_empty()
+}
+
+test "a listing gets no exception if that would spoil another listing" {
+  words: List<Text> = each(["re-cord", "rec-ord"], ["re-cord", "Record"], ["record", "re-cord"])
+  expect finished("", words) == plan_for(language_of(""), words)
+}
+
+test "of listings that disagree, one that spoils no other gets the exception" {
+  found = finished("b9l", ["ta-ble", "table"])
+  expect found.exception_names() == ["table w:2"]
+  expect slips_of(found.beyond_repair) == [Slip { word: 0, gap: 2 }]
+}
+
+test "listings that disagree only outside the margins get the first one's exception" {
+  found = plan_for(Language { ..language_of("b9l"), left: 2 }, ["t-able", "table"], true)
+  expect found.exception_names() == ["t-able w:1"] and found.correct_word_count() == 2
+}
+
+test "a word that has an exception gets none, even if that one is needless" {
+  language = Language { ..language_of("b9l"), exceptions: [each("B-lue", "bl-ue")] }
+  expect plan_for(language, ["blue"], true) == plan_for(language, ["blue"], false)
+}
+
+test "the exceptions and what they leave are the model's, and the patterns don't change" (
+  sample: Stubborn,
+) {
+  job = Job { language: sample.language(), words: sample.word_list() }
+  found = plan_for(job.language, job.words, adds_exceptions: true)
+  expect found.repairs == plan_for(job.language, job.words).repairs
+
+  repairs = job.repairs()
+  excepted = job.exceptions(repairs)
+  expect found.exception_names() == excepted.map(index => "{job.words[index]} w:{index + 1}")
+  expect slips_of(found.beyond_repair) == job.left_after(repairs, excepted)
+}
+
+test "the exceptions spoil no trusted word, with or without the new patterns and pruning" (
+  sample: Stubborn,
+) {
+  job = Job { language: sample.language(), words: sample.word_list() }
+  found = plan_for(job.language, job.words, adds_exceptions: true)
+  findings = audit.run(inputs_of(job.language, job.words))
+  for base in [job.language, pruned(job.language, findings)] {
+    exceptions = base.exceptions + found.exceptions.map(word => word.text)
+    for patterns in [base.patterns, base.patterns + found.texts()] {
+      repaired = Language { ..base, patterns, exceptions }
+      expect not job.trusted().any(word => spoils(job.language, repaired, word))
+    }
+  }
+}
+
+test "a second audit finds just what the exceptions leave, and needs every repair" (
+  sample: Stubborn,
+) {
+  (language, words) = (sample.language(), sample.word_list())
+  found = plan_for(language, words, adds_exceptions: true)
+  repaired = Language {
+    ..language,
+    patterns: language.patterns + found.texts(),
+    exceptions: found.exceptions.map(word => word.text) + language.exceptions,
+  }
+
+  second = audit.run(inputs_of(repaired, words))
+  expect slips_of(second.mistakes) == slips_of(found.beyond_repair)
+  expect second.needs[..found.exceptions.size].all(need => need is :needed)
   for id in language.patterns.size..repaired.patterns.size {
     expect not second.is_redundant[id] and second.coverage[id] is :tested(_, _)
   }

@@ -104,6 +104,23 @@ pub fn Sample.language(self) -> Language {
 
 pub fn Sample.word_list(self) -> List<Text> { @words.map(word => word.text(@alphabet)) }
 
+// A sample with many mistakes that no pattern can repair. Each 3 is a 9, and the repeats are
+// further listings, which come first or last.
+pub data Stubborn { sample: Sample, repeats_come_first: Bool }
+
+pub fn Stubborn.language(self) -> Language {
+  plain = Sample { ..@sample, repeats: [] }.language()
+  Language { ..plain, patterns: plain.patterns.map(text => text.replace("3", "9")) }
+}
+
+pub fn Stubborn.word_list(self) -> List<Text> {
+  words = @sample.word_list()
+  if words.is_empty() { return [] }
+  patterns = @language().patterns
+  repeats = @sample.repeats.map(repeat => repeat.text(words, patterns))
+  if @repeats_come_first { repeats + words } else { words + repeats }
+}
+
 pub fn matcher_of(text: Str) -> Matcher { Matcher(source.parse_patterns("p", text).patterns) }
 
 pub fn words_of(text: Str) -> List<Word> { source.parse_words("w", text) }

@@ -110,10 +110,7 @@ test "a word that has an exception gets none, even if that one is needless" {
   expect plan_for(language, ["blue"], true) == plan_for(language, ["blue"], false)
 }
 
-test "the exceptions and what they leave are the model's, and the patterns don't change" (
-  sample: Stubborn,
-) {
-  job = Job { language: sample.language(), words: sample.word_list() }
+fn expect_the_models_exceptions(job: Job) {
   found = plan_for(job.language, job.words, adds_exceptions: true)
   expect found.repairs == plan_for(job.language, job.words).repairs
 
@@ -121,6 +118,19 @@ test "the exceptions and what they leave are the model's, and the patterns don't
   excepted = job.exceptions(repairs)
   expect found.exception_names() == excepted.map(index => "{job.words[index]} w:{index + 1}")
   expect slips_of(found.beyond_repair) == job.left_after(repairs, excepted)
+}
+
+test "the exceptions and what they leave are the model's, and the patterns don't change" (
+  sample: Stubborn,
+) {
+  expect_the_models_exceptions(Job { language: sample.language(), words: sample.word_list() })
+}
+
+// Generated lists seldom have listings that disagree and also share a mistake.
+test "however three listings of a word are hyphenated, the exceptions are the model's" {
+  ways: List<Text> = ["abcd", "abc-d", "ab-cd", "ab-c-d", "a-bcd", "a-bc-d", "a-b-cd", "a-b-c-d"]
+  language = language_of(each("a9", "a9b9c1"))
+  expect_the_models_exceptions(Job { language, words: [each(ways), each(ways), each(ways)] })
 }
 
 test "the exceptions spoil no trusted word, with or without the new patterns and pruning" (

@@ -24,6 +24,7 @@ data Options {
   left_min: Margin = 1,   // the fewest letters before a break
   right_min: Margin = 1,  // the fewest letters after a break
   repair: cli.File?,      // suggest repairs, and write the patterns with them to this new file
+  add_exceptions: Bool,   // with --repair, add exceptions for words that patterns can't repair
 }
 
 Options is cli.Cli {
@@ -62,22 +63,24 @@ fn read_inputs(options: Options) -> Inputs {
 }
 
 fn repaired_text(inputs: Inputs, plan: Plan) -> Text {
-  source.with_patterns(inputs.pattern_text, plan.repairs.map(repair => repair.pattern.text))
+  patterns = plan.repairs.map(repair => repair.pattern.text)
+  exceptions = plan.exceptions.map(word => word.text)
+  source.with_exceptions(source.with_patterns(inputs.pattern_text, patterns), exceptions)
 }
 
-fn save_repairs(path: Path, inputs: Inputs, findings: Findings) -> Plan {
+fn save_repairs(path: Path, inputs: Inputs, findings: Findings, adds_exceptions: Bool) -> Plan {
   proved require repairs.can_rely_on(findings, inputs)
 
   // It succeeds only if the pattern file's text was saved, with the repairs that it returns.
   claim if succeeds {
-    repairs.plan(inputs, findings, false) returned result
+    repairs.plan(inputs, findings, adds_exceptions) returned result
       and io.save_new(path, repaired_text(inputs, result).bytes, _) returned _
   }
 
   // Saving checks this too, but only after the search, and it may first find the disk full.
   if io.exists(path) { fail io.error(path, :exists) }
 
-  plan = repairs.plan(inputs, findings, false)
+  plan = repairs.plan(inputs, findings, adds_exceptions)
   io.save_new(path, repaired_text(inputs, plan))
   plan
 }
@@ -116,7 +119,7 @@ fn main() -> u8 {
     }
   }
 
-  claim after save_repairs(_, audited, found) returned planned {
+  claim after save_repairs(_, audited, found, _) returned planned {
     result > 1 or io.write_stdout(report.text(audited, found, planned).bytes) returned _
   }
 
@@ -132,7 +135,7 @@ fn main() -> u8 {
   }
 
   // With --repair, a report is printed only once this audit's repairs are saved.
-  claim before save_repairs(_, audited, found) {
+  claim before save_repairs(_, audited, found, _) {
     read_inputs returned audited and audit.run returned found
   }
 
@@ -141,11 +144,15 @@ fn main() -> u8 {
   }
 
   // The code is 2 if the file exists, and 3 if it can't be written.
-  claim after save_repairs(_, _, _) failed io.Error(e) {
+  claim after save_repairs(_, _, _, _) failed io.Error(e) {
     result == (if e.reason is :exists { 2 } else { 3 })
   }
 
   options = cli.read<Options>("hyphaudit") catch e { return cli.report(e) }
+  if options.add_exceptions and options.repair is none {
+    return refuse("--add-exceptions needs --repair")
+  }
+
   inputs = read_inputs(options) catch failure {
     return match failure {
       io.Error(e) => refuse(e.unquoted())
@@ -159,7 +166,7 @@ fn main() -> u8 {
 
   var plan: Plan? = none
   if options.repair is some(file) {
-    plan = save_repairs(file.path(), inputs, findings) catch e {
+    plan = save_repairs(file.path(), inputs, findings, options.add_exceptions) catch e {
       if e.reason is :exists { return refuse("{file.text()}: already exists") }
       message = "{file.text()}: couldn't be written: {e.reason}"
       return io.report(exit_output_lost, "hyphaudit: {system.unquoted_line(message)}")

@@ -22,8 +22,8 @@ pub fn Audit.lines(self) -> List<Choices> {
     + [just("{summary} and {exceptions}.")]
 }
 
-// The report with --repair.
-pub fn Audit.lines_with_repairs(self) -> List<Choices> {
+// The report with --repair, and perhaps --add-exceptions.
+pub fn Audit.lines_with_repairs(self, adds_exceptions: Bool = false) -> List<Choices> {
   job = Job { language: @language, words: @words }
   repairs = job.repairs()
   repair_lines = repairs.map(repair => {
@@ -32,16 +32,25 @@ pub fn Audit.lines_with_repairs(self) -> List<Choices> {
     just("  {repair.text}  fixes {fixes}, as at {marked(@words[index], gap)} (w:{index + 1})")
   })
 
-  left = job.beyond_repair(repairs)
+  excepted = if adds_exceptions { job.exceptions(repairs) } else { [] }
+  exception_lines =
+    excepted.map(index => just("  {@words[index]}  as an exception (w:{index + 1})"))
+  left = if adds_exceptions {
+    job.left_after(repairs, excepted)
+  } else {
+    job.beyond_repair(repairs)
+  }
+
   left_lines = left.map(slip => {
     just("  w:{slip.word + 1}: {@words[slip.word]}  at {marked(@words[slip.word], slip.gap)}")
   })
 
-  added = counted(repairs.map(repair => repair.text), "repair")
+  added =
+    counted(repairs.map(repair => repair.text) + excepted.map(index => @words[index]), "repair")
   correct = @words.size - Set.of(left.map(slip => slip.word)).size
   usual = @lines()
   usual[..usual.size - 1]
-    + section("Repairs", repair_lines)
+    + section("Repairs", repair_lines + exception_lines)
     + section("Beyond repair", left_lines)
     + [usual[usual.size - 1], just("With {added}: {correct} of {counted(@words, "word")}.")]
 }

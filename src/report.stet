@@ -15,7 +15,7 @@ pub fn text(inputs: Inputs, findings: Findings, plan: Plan?) -> Text {
   add_section(edit out, "Redundant patterns", redundant_lines(inputs, findings))
   add_section(edit out, "Untested patterns", untested_lines(inputs, findings))
   if plan is some(planned) {
-    add_section(edit out, "Repairs", repair_lines(inputs, planned))
+    add_section(edit out, "Repairs", repair_lines(inputs, planned) + exception_lines(planned))
     add_section(edit out, "Beyond repair", beyond_repair_lines(inputs, planned))
   }
 
@@ -142,6 +142,10 @@ fn repair_lines(inputs: Inputs, plan: Plan) -> List<Text> {
   })
 }
 
+fn exception_lines(plan: Plan) -> List<Text> {
+  plan.exceptions.map(word => "{word.text}  as an exception ({word.place})")
+}
+
 fn beyond_repair_lines(inputs: Inputs, plan: Plan) -> List<Text> {
   var lines = List<Text>()
   for index, word in inputs.words {
@@ -162,7 +166,7 @@ fn summary(inputs: Inputs, findings: Findings) -> Text {
 }
 
 fn repair_summary(inputs: Inputs, plan: Plan) -> Text {
-  added = plan.repairs.size.with_noun("repair", "repairs")
+  added = (plan.repairs.size + plan.exceptions.size).with_noun("repair", "repairs")
   words = inputs.words.size.with_noun("word", "words")
   "With {added}: {plan.correct_word_count().with_commas()} of {words}."
 }

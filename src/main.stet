@@ -31,6 +31,8 @@ Options is cli.Cli {
   patterns as "PATTERNS", words as "WORDS", exceptions as "EXCEPTIONS", repair as "--repair FILE"
 }
 
+spec fn Options.lacks_repair(self) -> Bool { @add_exceptions and @repair is none }
+
 type NoWords {}
 
 fn read_words(file: cli.File) -> List<Word> {
@@ -93,9 +95,22 @@ fn main() -> u8 {
   // What's audited has each digit, dot and hyphen where it was written.
   claim before audit.run(audited) { audited.is_as_written() }
 
+  // The inputs are read unless the command line is refused, as --add-exceptions is
+  // without --repair.
+  claim read_inputs called
+    or cli.read failed _
+    or any cli.read<Options>(_) returned given { given.lacks_repair() }
+  claim after cli.read<Options>(_) returned given {
+    if given.lacks_repair() {
+      result == 2
+        and read_inputs never called
+        and Console.print never called
+        and io.write_stdout never called
+    }
+  }
+
   // The exit code says whether every listed word is hyphenated correctly, unless the repaired
   // file isn't saved or the report is lost.
-  claim read_inputs called or cli.read failed _
   claim after read_inputs(_) returned audited {
     is_correct = audited.words.all(word => audited.hyphenates_correctly(word))
     if save_repairs failed _ {
@@ -137,6 +152,10 @@ fn main() -> u8 {
   // With --repair, a report is printed only once this audit's repairs are saved.
   claim before save_repairs(_, audited, found, _) {
     read_inputs returned audited and audit.run returned found
+  }
+
+  claim before save_repairs(_, _, _, adds_exceptions) {
+    any read_inputs(given) returned _ { adds_exceptions == given.add_exceptions }
   }
 
   claim before io.write_stdout(_) {

@@ -2,11 +2,12 @@
 import ./audit { Findings, Inputs }
 import ./coverage
 import ./entries { Digit, Pattern, Word }
+import ./exceptions { patterns_suffice }
 import ./margins { Margins }
 import ./meaning { beats_all, gets_break, supplies }
 import ./mistakes { Mistake }
 import ./redundancy { reaches }
-import ./safety { adds_some }
+import ./safety { adds_some, inserts_some }
 
 // The repair beats the digit that's blamed for the mistake. If it's safe, that's enough.
 pub spec fn fixes(repair: Pattern, word: Word, mistake: Mistake) -> Bool {
@@ -45,12 +46,24 @@ pub spec fn adds_all(mended: [Pattern], patterns: [Pattern], repairs: [Pattern])
   adds_some(mended, patterns, repairs) and repairs.all(repair => mended.has(repair))
 }
 
-// With the mended patterns, the word has mistakes at just the gaps of those that are left.
-pub spec fn leaves_just(mended: [Pattern], inputs: Inputs, word: Word, left: [Mistake]) -> Bool {
+// All the new exceptions were put among the others, anywhere and in any order.
+pub spec fn inserts_all(overrides: [Word], exceptions: [Word], added: [Word]) -> Bool {
+  inserts_some(overrides, exceptions, added) and added.all(word => overrides.has(word))
+}
+
+// With these patterns and exceptions, the word has mistakes at just the gaps of those that are
+// left.
+pub spec fn leaves_just(
+  mended: [Pattern],
+  overrides: [Word],
+  inputs: Inputs,
+  word: Word,
+  left: [Mistake],
+) -> Bool {
   every gap in 0..=word.letters.size {
     left.any(mistake => mistake.gap == gap)
       == (inputs.margins.allow(word.letters.size, gap)
-        and gets_break(mended, inputs.exceptions.words, word.letters, gap) != word.breaks.has(gap))
+        and gets_break(mended, overrides, word.letters, gap) != word.breaks.has(gap))
   }
 }
 
@@ -69,30 +82,50 @@ pub spec fn wins_outright(
   }
 }
 
+// No other exception has its word, and the patterns don't give its breaks.
+pub spec fn is_needed(
+  exception: Word,
+  mended: [Pattern],
+  overrides: [Word],
+  margins: Margins,
+) -> Bool {
+  overrides.all(other => other == exception or other.letters != exception.letters)
+    and not patterns_suffice(mended, margins, exception)
+}
+
+// What holds once all the new patterns and exceptions are added.
 pub spec fn is_as_promised(
   inputs: Inputs,
   repairs: [Pattern],
+  added: [Word],
   beyond_repair: [List<Mistake>],
 ) -> Bool {
   beyond_repair.size == inputs.words.size and every mended: List<Pattern> {
-    if adds_all(mended, inputs.matcher.patterns, repairs) {
-      every index, word in inputs.words { leaves_just(mended, inputs, word, beyond_repair[index]) }
-        and every repair in repairs {
-          inputs.words.any(word => wins_outright(repair, mended, word, inputs.margins))
+    every overrides: List<Word> {
+      if adds_all(mended, inputs.matcher.patterns, repairs)
+          and inserts_all(overrides, inputs.exceptions.words, added) {
+        every index, word in inputs.words {
+          leaves_just(mended, overrides, inputs, word, beyond_repair[index])
         }
+          and every repair in repairs {
+            inputs.words.any(word => wins_outright(repair, mended, word, inputs.margins))
+          }
+          and every exception in added { is_needed(exception, mended, overrides, inputs.margins) }
+      }
     }
   }
 }
 
 // These are the word's mistakes, each with its cause.
 pub spec fn are_found(found: [Mistake], inputs: Inputs, word: Word) -> Bool {
-  leaves_just(inputs.matcher.patterns, inputs, word, found) and every mistake in found {
-    inputs.margins.allow(word.letters.size, mistake.gap) and match mistake.cause {
-      :exception(_) => meaning.exception_for(inputs.exceptions.words, word.letters) is not none
-      :patterns(verdict) => meaning.exception_for(inputs.exceptions.words, word.letters) is none
-        and verdict.is_right(inputs.matcher.patterns, word.letters, mistake.gap)
+  leaves_just(inputs.matcher.patterns, inputs.exceptions.words, inputs, word, found)
+    and every mistake in found {
+      inputs.margins.allow(word.letters.size, mistake.gap) and match mistake.cause {
+        :exception(_) => meaning.exception_for(inputs.exceptions.words, word.letters) is not none
+        :patterns(verdict) => meaning.exception_for(inputs.exceptions.words, word.letters) is none
+          and verdict.is_right(inputs.matcher.patterns, word.letters, mistake.gap)
+      }
     }
-  }
 }
 
 pub spec fn are_all_found(by_word: [List<Mistake>], inputs: Inputs) -> Bool {
@@ -100,29 +133,50 @@ pub spec fn are_all_found(by_word: [List<Mistake>], inputs: Inputs) -> Bool {
     and every index, word in inputs.words { are_found(by_word[index], inputs, word) }
 }
 
-pub proof fn promised_if_settled(
+// Each new pattern is safe and has a mistake of its own, and `left` has those that none fixes.
+pub spec fn is_settled(
   inputs: Inputs,
   by_word: [List<Mistake>],
   repairs: [Pattern],
-  beyond_repair: [List<Mistake>],
+  left: [List<Mistake>],
+) -> Bool {
+  are_all_found(by_word, inputs)
+    and left.size == by_word.size
+    and every repair in repairs { safety.is_safe(repair, inputs) }
+    and every repair in repairs { has_own_mistake(repair, repairs, inputs.words, by_word) }
+    and every index, word in inputs.words {
+      are_unfixed(left[index], by_word[index], word, repairs)
+    }
+}
+
+// With the mended patterns and the old exceptions, each listing has just the mistakes that are
+// left.
+pub spec fn are_left(left: [List<Mistake>], mended: [Pattern], inputs: Inputs) -> Bool {
+  left.size == inputs.words.size and every index, word in inputs.words {
+    leaves_just(mended, inputs.exceptions.words, inputs, word, left[index])
+      and left[index].all(mistake => inputs.margins.allow(word.letters.size, mistake.gap))
+  }
+}
+
+pub proof fn left_if_settled(
+  inputs: Inputs,
+  by_word: [List<Mistake>],
+  repairs: [Pattern],
+  left: [List<Mistake>],
+  mended: [Pattern],
 ) {
-  require are_all_found(by_word, inputs), beyond_repair.size == by_word.size
-  require every repair in repairs { safety.is_safe(repair, inputs) }
-  require every repair in repairs { has_own_mistake(repair, repairs, inputs.words, by_word) }
-  require every index, word in inputs.words {
-    are_unfixed(beyond_repair[index], by_word[index], word, repairs)
+  require is_settled(inputs, by_word, repairs, left),
+    adds_all(mended, inputs.matcher.patterns, repairs)
+
+  claim are_left(left, mended, inputs)
+  claim every repair in repairs {
+    inputs.words.any(word => wins_outright(repair, mended, word, inputs.margins))
   }
 
-  claim is_as_promised(inputs, repairs, beyond_repair)
-
-  prove every mended: List<Pattern> {
-    every index, word in inputs.words {
-      if adds_all(mended, inputs.matcher.patterns, repairs) {
-        leaves_just(mended, inputs, word, beyond_repair[index])
-      }
-    }
+  prove every index, word in inputs.words {
+    leaves_just(mended, inputs.exceptions.words, inputs, word, left[index])
   } by {
-    leaves_the_unfixed(inputs, repairs, mended, word, by_word[index], beyond_repair[index])
+    leaves_the_unfixed(inputs, repairs, mended, word, by_word[index], left[index])
   }
 }
 
@@ -140,7 +194,7 @@ proof fn leaves_the_unfixed(
     safety.is_safe_in(repair, inputs.matcher.patterns, word, inputs.margins)
   }
 
-  claim leaves_just(mended, inputs, word, left)
+  claim leaves_just(mended, inputs.exceptions.words, inputs, word, left)
 
   patterns = inputs.matcher.patterns
   prove every mistake in found {
@@ -164,6 +218,17 @@ proof fn leaves_the_unfixed(
   } by {
     safety.gap_after_adding(patterns, repairs, mended, word.letters, gap, word.breaks.has(gap))
   }
+}
+
+// An audit never calls such an exception needless, unless it's there twice.
+pub proof fn audit_keeps_a_needed_exception(inputs: Inputs, findings: Findings, id: Size) {
+  spec exceptions = inputs.exceptions.words
+
+  require findings == audit.run(inputs), id < exceptions.size
+  require every other, exception in exceptions { other == id or exception != exceptions[id] }
+  require is_needed(exceptions[id], inputs.matcher.patterns, exceptions, inputs.margins)
+
+  claim findings.needs.get(id) == :needed
 }
 
 // An audit never calls an outright winner redundant or untested, unless it's there twice.

@@ -4,8 +4,10 @@ import ./candidates { fragment_of }
 import ./choice { Repair, patterns_of }
 import ./entries { Pattern, Word }
 import ./exceptions { Exceptions }
+import ./finished
 import ./finishing
 import ./matcher { Matcher }
+import ./meaning
 import ./mistakes { Mistake }
 import ./outcome { fixes }
 import ./pruning
@@ -30,10 +32,30 @@ pub fn plan(inputs: Inputs, findings: Findings, adds_exceptions: Bool) -> Plan {
 
   // No repair turns a correct gap of a trusted word into a mistake, even after pruning.
   claim every repair in result.repairs { safety.is_safe(repair.pattern, inputs) }
-  claim safety.spoil_nothing(patterns_of(result.repairs), inputs, findings)
+  claim safety.spoil_nothing(patterns_of(result.repairs), result.exceptions, inputs, findings)
 
-  // With all the repairs, just the mistakes beyond repair are left, and each repair wins a gap.
-  claim outcome.is_as_promised(inputs, patterns_of(result.repairs), result.beyond_repair)
+  // With all the repairs, just the mistakes beyond repair are left, each new pattern wins a
+  // gap, and no new exception is needless.
+  claim outcome.is_as_promised(
+    inputs,
+    patterns_of(result.repairs),
+    result.exceptions,
+    result.beyond_repair,
+  )
+
+  // Exceptions are added only on request. Each is a listing, of a word that has no other.
+  claim adds_exceptions or result.exceptions.is_empty()
+  claim result.exceptions.all_distinct(word => word.letters)
+  claim every word in result.exceptions {
+    inputs.words.has(word) and meaning.exception_for(inputs.exceptions.words, word.letters) is none
+  }
+
+  // A word is then left with a mistake only if it had an exception, or its listings disagree.
+  claim every index, word in inputs.words {
+    if adds_exceptions and finished.is_open_and_agreed(word, inputs) {
+      result.beyond_repair[index].is_empty()
+    }
+  }
 
   // TeX would accept them.
   claim choice.are_new(result.repairs, inputs.matcher.patterns)
@@ -41,13 +63,23 @@ pub fn plan(inputs: Inputs, findings: Findings, adds_exceptions: Bool) -> Plan {
   chosen = choice.choose(inputs, findings)
   repairs = most_fixes_first(needed(chosen, inputs.words, findings.mistakes))
   left = unfixed(Matcher(patterns_of(repairs)), inputs.words, findings.mistakes)
-  proof safety.harmless_if_safe(patterns_of(repairs), inputs, findings)
-  proof outcome.promised_if_settled(inputs, findings.mistakes, patterns_of(repairs), left)
-  if not adds_exceptions { return Plan { repairs, exceptions: [], beyond_repair: left } }
-
-  exceptions = finishing.choose(inputs, left)
+  exceptions = if adds_exceptions { finishing.choose(inputs, left) } else { [] }
+  spec unfinished = left
   beyond_repair = finishing.unfixed(Exceptions(exceptions), inputs.words, left)
+
+  spec patterns = patterns_of(repairs)
+  proof finished.safe_if_allowed(inputs, findings.mistakes, patterns, unfinished, exceptions)
+  proof safety.harmless_if_safe(patterns, exceptions, inputs, findings)
+  proof finished.promised_if_finished(
+    inputs, findings.mistakes, patterns, unfinished, exceptions, beyond_repair,
+  )
   Plan { repairs, exceptions, beyond_repair }
+}
+
+pub proof fn exceptions_change_no_pattern(inputs: Inputs, findings: Findings) {
+  require can_rely_on(findings, inputs)
+
+  claim plan(inputs, findings, true).repairs == plan(inputs, findings, false).repairs
 }
 
 spec fn are_distinct(repairs: [Repair]) -> Bool {

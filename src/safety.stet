@@ -40,16 +40,43 @@ pub spec fn adds_some(mended: [Pattern], patterns: [Pattern], repairs: [Pattern]
     and mended.all(pattern => patterns.has(pattern) or repairs.has(pattern))
 }
 
-// However the findings are acted on, and whichever repairs are added, each correct gap of a trusted
-// word stays correct.
-pub spec fn spoil_nothing(repairs: [Pattern], inputs: Inputs, findings: Findings) -> Bool {
+// Any or all of the new exceptions were put among the others, anywhere and in any order.
+pub spec fn inserts_some(overrides: [Word], exceptions: [Word], added: [Word]) -> Bool {
+  overrides.filter(word => not added.has(word)) == exceptions
+}
+
+// The exception's word has none yet, and in each of its listings, it gives what the listing has
+// wherever the patterns do.
+pub spec fn is_safe_exception(exception: Word, patterns: [Pattern], inputs: Inputs) -> Bool {
+  exception_for(inputs.exceptions.words, exception.letters) is none and every word in inputs.words {
+    every gap in 0..=word.letters.size {
+      if word.letters == exception.letters
+          and inputs.margins.allow(word.letters.size, gap)
+          and allows_break(patterns, word.letters, gap) == word.breaks.has(gap) {
+        exception.breaks.has(gap) == word.breaks.has(gap)
+      }
+    }
+  }
+}
+
+// However the findings are acted on, and whichever new patterns and exceptions are added, each
+// correct gap of a trusted word stays correct.
+pub spec fn spoil_nothing(
+  repairs: [Pattern],
+  added: [Word],
+  inputs: Inputs,
+  findings: Findings,
+) -> Bool {
   every kept: Kept {
     every mended: List<Pattern> {
-      every word: Word {
-        if kept.follows(inputs, findings)
-            and adds_some(mended, kept.patterns, repairs)
-            and is_trusted(inputs, word) {
-          stays_correct(word, inputs, mended, kept.exceptions)
+      every overrides: List<Word> {
+        every word: Word {
+          if kept.follows(inputs, findings)
+              and adds_some(mended, kept.patterns, repairs)
+              and inserts_some(overrides, kept.exceptions, added)
+              and is_trusted(inputs, word) {
+            stays_correct(word, inputs, mended, overrides)
+          }
         }
       }
     }
@@ -71,24 +98,77 @@ pub spec fn stays_correct(
   }
 }
 
-pub proof fn harmless_if_safe(repairs: [Pattern], inputs: Inputs, findings: Findings) {
+pub proof fn harmless_if_safe(
+  repairs: [Pattern],
+  added: [Word],
+  inputs: Inputs,
+  findings: Findings,
+) {
   require pruning.has_right_needs(inputs, findings), pruning.protects_all(inputs, findings)
   require every repair in repairs { is_safe(repair, inputs) }
+  require every exception in added {
+    is_safe_exception(exception, inputs.matcher.patterns, inputs)
+  }
 
-  claim spoil_nothing(repairs, inputs, findings)
+  claim spoil_nothing(repairs, added, inputs, findings)
 
   prove every kept: Kept {
     every mended: List<Pattern> {
-      every word: Word {
-        if kept.follows(inputs, findings)
-            and adds_some(mended, kept.patterns, repairs)
-            and is_trusted(inputs, word) {
-          stays_correct(word, inputs, mended, kept.exceptions)
+      every overrides: List<Word> {
+        every word: Word {
+          if kept.follows(inputs, findings)
+              and adds_some(mended, kept.patterns, repairs)
+              and inserts_some(overrides, kept.exceptions, added)
+              and is_trusted(inputs, word) {
+            stays_correct(word, inputs, mended, overrides)
+          }
         }
       }
     }
   } by {
     word_stays_correct(repairs, inputs, findings, kept, mended, word)
+    inserting_spoils_nothing(inputs, mended, kept.exceptions, added, overrides, word)
+  }
+}
+
+proof fn inserting_spoils_nothing(
+  inputs: Inputs,
+  mended: [Pattern],
+  kept: [Word],
+  added: [Word],
+  overrides: [Word],
+  word: Word,
+) {
+  require is_trusted(inputs, word), stays_correct(word, inputs, mended, kept)
+  require inserts_some(overrides, kept, added)
+  require every exception in added {
+    is_safe_exception(exception, inputs.matcher.patterns, inputs)
+  }
+
+  claim stays_correct(word, inputs, mended, overrides)
+
+  applies_after_inserting(overrides, kept, added, word.letters)
+}
+
+// A word gets a new exception, or else just what it had.
+pub proof fn applies_after_inserting(
+  overrides: [Word],
+  exceptions: [Word],
+  added: [Word],
+  letters: [Char],
+) {
+  require inserts_some(overrides, exceptions, added)
+
+  claim if exception_for(overrides, letters) is some(id) {
+    added.has(overrides[id])
+      or (exception_for(exceptions, letters) is some(at) and exceptions[at] == overrides[id])
+  } else {
+    exception_for(exceptions, letters) is none
+  }
+
+  if overrides.size > 0 {
+    earlier = overrides[..overrides.size - 1]
+    applies_after_inserting(earlier, earlier.filter(word => not added.has(word)), added, letters)
   }
 }
 

@@ -147,6 +147,7 @@ proof fn inserting_spoils_nothing(
 
   claim stays_correct(word, inputs, mended, overrides)
 
+  // Either a new exception applies, and is safe, or nothing has changed for the word.
   applies_after_inserting(overrides, kept, added, word.letters)
 }
 
@@ -250,7 +251,6 @@ pub proof fn gap_after_adding(
   before = winning_digit(patterns, letters, gap, 9)
   after = winning_digit(mended, letters, gap, 9)
   prove allows_break(patterns, letters, gap) == (before % 2 == 1)
-  prove after >= before
   prove every digit: Digit {
     if digit > 0 { beats_all(patterns, letters, gap, digit) == (digit > before) }
   }

@@ -36,7 +36,8 @@ Untested patterns (1)
 
 ## Usage
 
-    hyphaudit PATTERNS WORDS [EXCEPTIONS] [--left-min N] [--right-min N] [--repair FILE]
+    hyphaudit PATTERNS WORDS [EXCEPTIONS] [--left-min N] [--right-min N]
+        [--repair FILE [--add-exceptions]]
 
 - Files are UTF-8, with entries between whitespace and comments after `%`. TeX's `\patterns{…}`,
   `\hyphenation{…}` and `\endinput` are understood. Other TeX commands and `^^` escapes are refused.
@@ -50,8 +51,8 @@ Untested patterns (1)
 - `--left-min` and `--right-min` are the fewest letters before and after a break, 1 by default. Gaps
   nearer the ends are ignored, so every finding, and all that's said below, is about the other gaps.
 - The exit code is 0 if every word is hyphenated correctly, 1 if there's a wrong or missed break,
-  2 for bad input or a FILE that exists, and 3 if FILE or the report couldn't all be written. A
-  closed pipe gives 141.
+  2 for bad options, bad input or a FILE that exists, and 3 if FILE or the report couldn't all be
+  written. A closed pipe gives 141.
 
 The redundant patterns can be deleted together, and the needless exceptions with them. Do that
 before you edit other patterns, or audit again. If you delete only some of the needless exceptions,
@@ -86,6 +87,28 @@ margins. So list the words that matter, and give margins no wider than the types
 - You can keep any or all of the repairs, and still delete the redundant patterns and needless
   exceptions. NOTES.md says how repairs are chosen.
 
+### Finishing with exceptions
+
+With `--add-exceptions` as well, each word that the new patterns leave with a mistake gets an
+exception, spelled as it's listed. These count as repairs, and go in a new `\hyphenation` group
+after FILE's other entries. With the pattern `b9l`, and the words `pub-lic` and `ta-ble`, the report
+ends:
+
+```
+Repairs (2)
+  .ta1ble.  fixes 1 missed, as at ta|ble (words.txt:2)
+  ta-ble  as an exception (words.txt:2)
+
+1 of 2 words hyphenated correctly, with 1 pattern and 0 exceptions.
+With 2 repairs: 2 of 2 words.
+```
+
+Two kinds of mistake are still beyond repair, for you to settle by hand:
+
+- Those in a word that already has an exception, in either file.
+- Those in a word whose listings disagree, as `re-cord` and `rec-ord` do. One exception would apply
+  to them all, so a listing gets one only if that spoils no correct gap of another.
+
 ## What's proved
 
 Reading, once a file has been split at whitespace and braces, and its comments dropped:
@@ -116,27 +139,32 @@ The findings, for any patterns, words and exceptions, and a typesetter that comp
 - A pattern that matches no listed word is untested. The only other untested patterns are those with
   no digit where a listed word could break. No untested pattern is redundant.
 
-The repairs, as patterns, before they're written out as text:
+The repairs, as patterns and exceptions, before they're written out as text:
 
 - Adding any or all of them never turns a correct gap of a trusted word into a mistake, even once
   redundant patterns and needless exceptions are deleted as above.
 - With all of them added, in any order, the mistakes are just those beyond repair.
-- Each then wins some gap of a listed word by itself, so an audit calls none redundant or untested.
-- None has the letters and dots of an original pattern, or of another repair.
+- Each new pattern then wins some gap of a listed word by itself, so an audit calls none redundant or
+  untested. Nor does it call a new exception needless.
+- No new pattern has the letters and dots of an original pattern, or of another new one.
+- `--add-exceptions` never changes the new patterns, and there are no new exceptions without it.
+- Each new exception is an entry of the word list, and its word has no other exception, old or new.
+- With that option, a word is left with a mistake only if it had an exception or its listings
+  disagree.
 
 Apart from reading files, the program only ever saves a new one, by a call of Stet's that refuses a
 name that exists. It does so only with `--repair`, after the input is accepted, and prints no report
 unless that succeeded. Otherwise the exit code is 2 if the name exists, and 3 for any other failure.
 
-The exit code of a run that finishes is 2, with no report, if an input is refused. Once the inputs
-are accepted and any FILE is saved, it's 0 if every listed word is hyphenated correctly, and
-otherwise 1, provided that the whole report was written. If it wasn't, the code is 3 or 141. No audit
-exits with 0 unless it had at least one word, and a list is called empty only if no word was read
-from it.
+The exit code of a run that finishes is 2, with no report, if an input is refused, or if
+`--add-exceptions` comes without `--repair`, and then the inputs aren't read. Once the inputs are
+accepted and any FILE is saved, it's 0 if every listed word is hyphenated correctly, and otherwise 1,
+provided that the whole report was written. If it wasn't, the code is 3 or 141. No audit exits with 0
+unless it had at least one word, and a list is called empty only if no word was read from it.
 
-src/notation.stet, src/meaning.stet, src/safety.stet and src/outcome.stet define these terms, and the
-claims begin in src/main.stet, src/source.stet, src/audit.stet and src/repairs.stet. They take
-Stet's Unicode tables as given.
+src/notation.stet, src/meaning.stet, src/safety.stet, src/outcome.stet and src/finished.stet define
+these terms, and the claims begin in src/main.stet, src/source.stet, src/audit.stet and
+src/repairs.stet. They take Stet's Unicode tables as given.
 
 ## What's only tested
 
@@ -147,14 +175,16 @@ Stet's Unicode tables as given.
 - After they end: the text of the report and of error messages. The command's whole report is
   compared with a slow model's on generated languages, which have capitals, combining marks and
   look-alike letters, and test/large.py prunes 25,000 patterns by the printed report.
-- Which repairs are chosen and dropped, their order, counts and examples, and so that any is found at
-  all. These are compared with the slow model's too.
+- Which patterns are chosen and dropped, their order, counts and examples, and so that any is found
+  at all. Which listing of a word becomes its exception, and the exceptions' order. These are
+  compared with the slow model's too.
 - FILE's text: that it keeps the original's, and that each repair in it is read back as the pattern
-  that the proofs are about. test/large_repair.py audits a repaired file with 500,000 words.
+  or exception that the proofs are about. test/large_repair.py and test/large_exceptions.py audit
+  repaired files with 500,000 words.
 - That FILE gets the name given, and is whole or absent after a full disk, a kill or a power loss,
   and that only one of two runs at once can save it.
 
 Nothing proves that a run finishes. Indexes and sums are checked at run time, and a failed check
 stops the program. A list of 500,000 words takes about 10 seconds, and from 250 MB if they're all
 correct to about 1 GB if they're all wrong. With `--repair` it takes about 20 seconds for 40,000
-mistakes, and a minute and 1.5 GB for 2.6 million.
+mistakes, and a minute and 1.5 GB for 2.6 million. `--add-exceptions` adds about a second.

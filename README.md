@@ -111,16 +111,20 @@ Two kinds of mistake are still beyond repair, for you to settle by hand:
 
 ## What's proved
 
+What's said here of breaks holds only at the gaps that the margins allow, and for a typesetter that
+compares letters as written, apart from case. Nothing is promised for a word that's neither listed
+nor excepted.
+
 Reading, once a file has been split at whitespace and braces, and its comments dropped:
 
 - If a file is accepted, each entry before `\endinput` is read once and in order, as a pattern or a
   word according to its group.
 - Each character of an entry is lowercased by itself, and is otherwise kept as written. Each letter,
   digit, dot and hyphen is read into the place where it stands, and none is added.
-- A pattern or a word is refused just when it's malformed. No pattern is accepted with an invisible
-  character that a word can't have.
+- Taken by itself, a pattern or a word is refused just when it's malformed. No pattern is accepted
+  with an invisible character that a word can't have.
 
-The findings, for any patterns, words and exceptions, and a typesetter that compares those letters:
+The findings, before they're written out as text:
 
 - The highest matching digit wins at each gap, and only an odd one allows a break.
 - Every wrong or missed break is found once, in order, and no correct one is.
@@ -132,9 +136,10 @@ The findings, for any patterns, words and exceptions, and a typesetter that comp
   Its example shows such a gap, the winning digit, and just the staying patterns that supply it.
 - Removing any or all of the redundant patterns changes the breaks of no listed or excepted word.
   Any of the needless exceptions can go too, provided that none goes without those that it replaced.
-- No redundant pattern is overlooked: each tested pattern that stays beats all the earlier patterns,
-  and all the later ones that stay, at some gap of a listed word or a needless exception's word. So
-  of two tested patterns that always tie, the later is redundant.
+- A tested pattern stays only if it wins somewhere: at some gap of a listed word or a needless
+  exception's word, it beats all the earlier patterns, and all the later ones that stay. That win
+  may change no break, as with a 3 over a 1.
+- Of two tested patterns that always tie, the later is redundant.
 - An exception is needless just when a later one replaces it, or the patterns give the same breaks.
 - A pattern that matches no listed word is untested. The only other untested patterns are those with
   no digit where a listed word could break. No untested pattern is redundant.
@@ -143,24 +148,30 @@ The repairs, as patterns and exceptions, before they're written out as text:
 
 - Adding any or all of them never turns a correct gap of a trusted word into a mistake, even once
   redundant patterns and needless exceptions are deleted as above.
-- With all of them added, in any order, the mistakes are just those beyond repair.
-- Each new pattern then wins some gap of a listed word by itself, so an audit calls none redundant or
-  untested. Nor does it call a new exception needless.
+- With all of them added, in any order, the mistakes left are just those listed as beyond repair.
+  That doesn't prove that no pattern could fix those.
+- An audit with the same words, exceptions and margins then calls no new pattern redundant or
+  untested, and no new exception needless.
 - No new pattern has the letters and dots of an original pattern, or of another new one.
 - `--add-exceptions` never changes the new patterns, and there are no new exceptions without it.
 - Each new exception is an entry of the word list, and its word has no other exception, old or new.
 - With that option, a word is left with a mistake only if it had an exception or its listings
   disagree.
 
-Apart from reading files, the program only ever saves a new one, by a call of Stet's that refuses a
-name that exists. It does so only with `--repair`, after the input is accepted, and prints no report
-unless that succeeded. Otherwise the exit code is 2 if the name exists, and 3 for any other failure.
+Saving:
 
-The exit code of a run that finishes is 2, with no report, if an input is refused, or if
-`--add-exceptions` comes without `--repair`, and then the inputs aren't read. Once the inputs are
-accepted and any FILE is saved, it's 0 if every listed word is hyphenated correctly, and otherwise 1,
-provided that the whole report was written. If it wasn't, the code is 3 or 141. No audit exits with 0
-unless it had at least one word, and a list is called empty only if no word was read from it.
+- The program only reads files, or saves a new one by a call of Stet's that refuses a name that
+  exists. It saves only with `--repair`, and only once the input is accepted.
+- If saving fails, there's no report. The exit code is 2 if the name exists, and otherwise 3.
+
+The other exit codes, for a run that finishes:
+
+- Refused input gives 2 and no report. So does `--add-exceptions` without `--repair`, which is
+  refused before any file is read.
+- If the whole report is written, the code is 0 if every listed word is hyphenated correctly by the
+  original patterns and exceptions, and otherwise 1. If writing it fails, the code is 3 or 141.
+- No audit exits with 0 unless it had at least one word, and a list is called empty only if no word
+  was read from it.
 
 src/notation.stet, src/meaning.stet, src/safety.stet, src/outcome.stet and src/finished.stet define
 these terms, and the claims begin in src/main.stet, src/source.stet, src/audit.stet and
@@ -168,15 +179,17 @@ src/repairs.stet. They take Stet's Unicode tables as given.
 
 ## What's only tested
 
-- Before the proofs begin: splitting a file, dropping comments and byte-order marks, and numbering
-  lines; which characters beyond ASCII a word may have; which arrangements of TeX's groups are
-  accepted; handing each file and margin on the command line to the audit; and reporting a malformed
-  entry ahead of an empty list.
-- After they end: the text of the report and of error messages. The command's whole report is
-  compared with a slow model's on generated languages, which have capitals, combining marks and
-  look-alike letters, and test/large.py prunes 25,000 patterns by the printed report.
-- Which patterns are chosen and dropped, their order, counts and examples, and so that any is found
-  at all. Which listing of a word becomes its exception, and the exceptions' order. These are
+- Splitting a file, dropping comments and byte-order marks, and numbering lines.
+- That a well-formed file is accepted, which arrangements of TeX's groups are allowed, and which
+  characters beyond ASCII a word may have. That a malformed entry is reported ahead of an empty list.
+- Handing each file's entries and each margin to the audit. That includes the exceptions in the
+  pattern file, and that those in the exception file override them.
+- The text of error messages and of the report: that each finding is printed, under the right
+  heading, and the totals in the last lines. The command's whole report is compared with a slow
+  model's on generated languages, which have capitals, combining marks and look-alike letters, and
+  test/large.py prunes 25,000 patterns by the printed report.
+- That `--repair` finds any new pattern at all, which ones it chooses, and their order, counts and
+  examples. Which listing of a word becomes its exception, and the exceptions' order. These are
   compared with the slow model's too.
 - FILE's text: that it keeps the original's, and that each repair in it is read back as the pattern
   or exception that the proofs are about. test/large_repair.py and test/large_exceptions.py audit

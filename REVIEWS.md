@@ -68,3 +68,56 @@ README.md or NOTES.md names each of these gaps. Each was tried, and could hurt a
 Not tried: on a disk with neither hard links nor a rename that refuses to replace, such as some
 shared folders, `stet doc io.save_new` says that a file which another program has just created could
 be replaced.
+
+## 2027-01-08, of a1e43a7
+
+No new bug. This review looked where the last one didn't: at real pattern files, and at what a real
+typesetter makes of FILE. That found one serious gap, number 9 below, where the program does as the
+ticket says.
+
+### What was tried
+
+- The English, German, French and Czech TeX patterns that come with groff, on 19,000 to 39,000 real
+  words each. Each list was hyphenated by other patterns, exceptions or margins, to give it mistakes.
+  A model written for this review agreed on the mistakes, on deleting by the printed report, on
+  keeping a random half of the repairs, and on FILE. A second `--repair` of FILE added nothing.
+- groff 1.22.4 as the typesetter, at each of 104,022 gaps in 30,698 English words. It agreed with the
+  report for the original patterns, the pruned ones and FILE, except as in 9 and 10. There was no TeX
+  to try.
+- Forty command lines, with repeated, joined and misspelled options, and FILE names that are very
+  long, aren't UTF-8 or lead nowhere.
+- Four signals at each of three steps of saving, and a run after each. Disk errors, a quota, a size
+  limit, and a file, link, folder or pipe at the temporary file's name. FILE was always whole or absent.
+- 469,000 repeated patterns, 200,000 whole-word patterns, 23,000 groups, and 100,000 listings of one
+  word that disagree. Time grows in step with the list: with `--repair --add-exceptions`, 375,000
+  long compounds took 43 s, and 3 million took 390 s.
+
+### For the owner to decide
+
+These follow on from the last review's eight.
+
+9. **Should `--add-exceptions` put a `\hyphenation` group in a plain list of patterns?** groff reads a
+   plain list, but ignores all of it once the file has that group. Take the ticket's own example,
+   `b9l` with `pub-lic` and `ta-ble`. groff gives `pub-lic` with the original, and no break with FILE,
+   though FILE's audit says "2 of 2 words" and exits with 0. With the English patterns as a plain
+   list, groff has 2,619 mistakes before repair, 110 after `--repair`, and **28,665** with
+   `--add-exceptions` too, where the report promises none. With `\patterns{…}` put around FILE's
+   patterns by hand, it has none. Nothing warns of this, in the report or in README.md.
+10. **Should new patterns go outside any group in a TeX file?** With the pattern file
+    `\hyphenation{pro-ject}` and the list `pa-per`, FILE gets a bare `.pa1per.` after the group, as
+    NOTES.md says. The report promises "1 of 1 word", but groff ignores the repair.
+11. **Should a repair come straight after a comment that touches the last pattern?** This is gap 8,
+    but here it's `--repair` that makes the join, in a file that had none. With `pub-lic` and
+    `pa-per`, it adds the third line of this:
+
+        \patterns{
+        b1l% as in public
+        .pa1per.
+        }
+
+    By NOTES.md's account of TeX, that's the one pattern `b1l.pa1per.`, so both `b1l` and the repair
+    are lost, while FILE's audit passes. groff doesn't join them, so only FILE's text was seen.
+
+A measure for gap 2: with the old German patterns and half of a list in the new spelling, deleting
+the 2,023 redundant patterns spoiled 281 of the other 19,631 words, and mended 17. The repairs
+spoiled 29, and mended 666.

@@ -723,6 +723,72 @@ test "the whole report with new exceptions, and the file, are the model's" (samp
   })
 }
 
+test "a plain list that gets exceptions becomes a group of patterns" with scenarios {
+  stdout = """
+    Wrong breaks (1)
+      w:2: ta-ble  at tab|le, 9 from b9l (p:2)
+
+    Missed breaks (1)
+      w:2: ta-ble  at ta|ble, no pattern has a digit there
+
+    Patterns responsible (1)
+      p:2: b9l  1 wrong, 0 missed
+
+    Repairs (2)
+      .ta1ble.  fixes 1 missed, as at ta|ble (w:2)
+      ta-ble  as an exception (w:2)
+
+    1 of 2 words hyphenated correctly, with 1 pattern and 0 exceptions.
+    With 2 repairs: 2 of 2 words.
+
+    """
+  second = """
+    Untested patterns (2)
+      new:3: b9l  matches no listed word
+      new:4: .ta1ble.  matches no listed word
+
+    1 of 1 word hyphenated correctly, with 2 patterns and 1 exception.
+
+    """
+  with_files("% Our patterns\nb9l\n", "pub-lic\nta-ble\n", () => {
+    expect run_command("p w --repair new --add-exceptions")
+      == CommandResult { exit_code: 1, stdout }
+    expect read_file("new")
+      == "\\patterns\{\n% Our patterns\nb9l\n.ta1ble.\n}\n\\hyphenation\{\nta-ble\n}\n"
+
+    write_file("other", "cat\n")
+    expect run_command("new other") == CommandResult { stdout: second }
+  })
+}
+
+test "new patterns get a group of their own in a file that has only exceptions" with scenarios {
+  stdout = """
+    Missed breaks (1)
+      w:1: pa-per  at pa|per, no pattern has a digit there
+
+    Repairs (1)
+      .pa1per.  fixes 1 missed, as at pa|per (w:1)
+
+    0 of 1 word hyphenated correctly, with 0 patterns and 1 exception.
+    With 1 repair: 1 of 1 word.
+
+    """
+  second = """
+    Untested patterns (1)
+      new:3: .pa1per.  matches no listed word
+
+    1 of 1 word hyphenated correctly, with 1 pattern and 1 exception.
+
+    """
+  with_files("\\hyphenation\{pro-ject}\n", "pa-per\n", () => {
+    expect run_command("p w --repair new") == CommandResult { exit_code: 1, stdout }
+    expect read_file("new") == "\\hyphenation\{pro-ject}\n\\patterns\{\n.pa1per.\n}\n"
+
+    write_file("other", "cat\n")
+    expect run_command("new other") == CommandResult { stdout: second }
+  })
+}
+
 const readme: [u8] = embed "../README.md"
 const example: [(Str, [u8])] = embed "../example/"
 

@@ -1,8 +1,10 @@
 // These tests run the real main on a simulated machine.
 import server/scenarios { CommandResult, read_file, run_command, start_command, write_file }
+import ./layouts { Run, Separator }
 import ./model_repairs { Job }
 import ./model_report
 import ./samples { Sample, Stubborn }
+import ./typesetter
 
 // Runs a test's commands with the patterns in the file p, and the words in w.
 fn with_files(patterns: Str, words: Str, scene: fn()) {
@@ -786,6 +788,41 @@ test "new patterns get a group of their own in a file that has only exceptions" 
 
     write_file("other", "cat\n")
     expect run_command("new other") == CommandResult { stdout: second }
+  })
+}
+
+// A longer file would seldom be a plain list, or have just one kind of group.
+type FewRuns = List<(Run, List<Separator>)> where it.size <= 3
+
+// Any pattern for this break would match at another gap too, so only an exception repairs it.
+const monotonous = "aaaaaaaaaa-aaaaaaaaaa"
+
+fn keeps_in_order(longer: Str, text: Str) -> Bool {
+  var kept = 0
+  for byte in longer.bytes {
+    if text.get(kept) == byte { kept += 1 }
+  }
+
+  kept == text.size
+}
+
+test "a typesetter reads each repair, and all that it read before, however the file is laid out" (
+  lead: Separator?,
+  runs: FewRuns,
+  is_ended: Bool,
+) with scenarios {
+  text = (lead?.text else "") + layouts.lay_out(runs, is_ended).text
+  words = "{each("pi-per", "piper")} {each(monotonous, "a")}"
+  with_files(text, words, () => {
+    run = run_command("p w --repair new --add-exceptions")
+    expect run.exit_code == if words.has('-') { 1 } else { 0 }
+    repaired = read_file("new") else panic("nothing was saved")
+    expect keeps_in_order(repaired, text)
+
+    var expected = typesetter.read(text)
+    if words.contains("pi-per") { expected.patterns.push(".pi1per.") }
+    if words.contains(monotonous) { expected.exceptions.push(monotonous) }
+    expect typesetter.read(repaired) == expected
   })
 }
 

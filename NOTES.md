@@ -29,6 +29,7 @@
     beyond repair, and calls no repair redundant or untested, and no new exception needless.
 13. No existing file is ever changed.
 14. `--add-exceptions` never changes which patterns are added.
+15. Unless the pattern file has both a group and a pattern outside any group, FILE never has both.
 
 ## Other rules
 - Case is ignored a character at a time, and nothing is composed or decomposed, before or after. So
@@ -94,9 +95,14 @@
 - The new patterns that fix most come first, and equals in the order chosen. Each one's example is
   the mistake that it was chosen for. New exceptions come after them.
 - The new patterns go, in that order, at the end of the last `\patterns` group. If there's none, they
-  go before `\endinput`, or else at the end of the file. Their lines end as the file's first line does.
+  go before `\endinput`, or else at the end of the file, and there they're between the lines
+  `\patterns{` and `}` if the file has a `\hyphenation` group.
 - Any new exceptions then go in one new `\hyphenation` group, just before `\endinput`, or else at the
-  end of the file. `\hyphenation{`, each exception and `}` have a line each, which ends in the same way.
+  end of the file. `\hyphenation{`, each exception and `}` have a line each. If the pattern file has
+  no group, FILE then begins with the line `\patterns{`, after any byte-order marks, and has the line
+  `}` just before `\hyphenation{`.
+- A group in a comment or after `\endinput` doesn't count as one.
+- Every line that's added to FILE ends as the pattern file's first line does.
 - `--add-exceptions` without `--repair` is refused before any file is read.
 - With `--repair`, bad input is reported first, and then a file that exists. A folder or a link with
   that name counts, even a broken link.

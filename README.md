@@ -41,6 +41,8 @@ Untested patterns (1)
 
 - Files are UTF-8, with entries between whitespace and comments after `%`. TeX's `\patterns{…}`,
   `\hyphenation{…}` and `\endinput` are understood. Other TeX commands and `^^` escapes are refused.
+- **If a file has any group, a typesetter may ignore the patterns outside one,** as groff does.
+  They're still audited, and `--repair` leaves them where they are, so move them into `\patterns{…}`.
 - Patterns, words and exceptions are compared character by character as they're written, so **encode
   the list as the typesetter will get its text.** Two encodings of an accented letter are different
   letters, and a combining mark is a letter of its own.
@@ -79,8 +81,9 @@ With 2 repairs: 5 of 5 words.
 margins. So list the words that matter, and give margins no wider than the typesetter's.
 
 - FILE has all of the pattern file's text, with the repairs added one to a line, inside the last
-  `\patterns` group if there is one. It has to be a new file. If it exists or can't be written,
-  there's no report.
+  `\patterns` group if there is one. If there are only `\hyphenation` groups, the repairs get a new
+  `\patterns` group.
+- FILE has to be a new file. If it exists or can't be written, there's no report.
 - Any mistakes that are left are listed under "Beyond repair". Those include a mistake that's blamed
   on an exception, one with a winning 9, and one at a gap where two listings of a word disagree.
 - The other findings, and exit codes 0 and 1, still describe the original patterns.
@@ -91,8 +94,8 @@ margins. So list the words that matter, and give margins no wider than the types
 
 With `--add-exceptions` as well, each word that the new patterns leave with a mistake gets an
 exception, spelled as it's listed. These count as repairs, and go in a new `\hyphenation` group
-after FILE's other entries. With the pattern `b9l`, and the words `pub-lic` and `ta-ble`, the report
-ends:
+after FILE's other entries. A plain list that gets that group is put inside `\patterns{…}`. With the
+pattern `b9l`, and the words `pub-lic` and `ta-ble`, the report ends:
 
 ```
 Repairs (2)

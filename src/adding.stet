@@ -5,17 +5,42 @@ part of source
 // text has to be one that `parse_patterns` accepts.
 pub fn with_patterns(text: Str, added: [Text]) -> Text {
   if added.is_empty() { return text }
-  with_lines_at(text, end_of_patterns(with_line_feeds(text)), added)
+  plain = with_line_feeds(text)
+  brace = end_of_patterns(plain)
+  at = brace else end_of_input(plain)
+  if brace is none and has_group(plain) {
+    return with_lines_at(text, at, group_lines(`\patterns`, added))
+  }
+
+  with_lines_at(text, at, added)
 }
 
-// Returns the text with the exceptions in a new group, after every entry that's read. The text has
-// to be one that `parse_patterns` accepts.
+// Returns the text with the exceptions in a new group, after every entry that's read. A plain list
+// becomes a group too. The text has to be one that `parse_patterns` accepts.
 pub fn with_exceptions(text: Str, added: [Text]) -> Text {
   if added.is_empty() { return text }
-  var group: List<Text> = [`\hyphenation{`]
-  group.extend(added)
-  group.push(`}`)
-  with_lines_at(text, end_of_input(with_line_feeds(text)), group)
+  plain = with_line_feeds(text)
+  at = end_of_input(plain)
+  group = group_lines(`\hyphenation`, added)
+  if has_group(plain) { return with_lines_at(text, at, group) }
+
+  closed = with_lines_at(text, at, [`}`] + group)
+  (marks, rest) = split_marks(closed)
+  "{marks}\\patterns\{{first_line_ending(text)}{rest}"
+}
+
+// Once a file has a group, groff ignores the patterns that aren't in one.
+fn has_group(text: Str) -> Bool {
+  found = tokens("", text)
+  command = found.first_where(token => token.text.starts_with(`\`)) else return false
+  command.text != `\endinput`
+}
+
+fn group_lines(command: Str, added: [Text]) -> List<Text> {
+  var lines: List<Text> = ["{command}\{"]
+  lines.extend(added)
+  lines.push(`}`)
+  lines
 }
 
 fn with_lines_at(text: Str, at: Int, added: [Text]) -> Text {
@@ -39,21 +64,20 @@ fn first_line_ending(text: Str) -> Str {
   if text[at..].starts_with("\r\n") { "\r\n" } else { text[at..at + 1] }
 }
 
-// Returns the offset of the brace that closes the last \patterns group, or else of \endinput, or
-// else of the end.
-fn end_of_patterns(text: Str) -> Int {
+// Returns the offset of the brace that closes the last \patterns group, if there's one.
+fn end_of_patterns(text: Str) -> Int? {
   found = tokens("", text)
   var is_in_patterns = false, brace: Int? = none
   for at, token in found {
     match token.text {
-      `\endinput` => return offset_of(text, found, brace else at)
+      `\endinput` => break
       `\patterns` => is_in_patterns = true
       `}` if is_in_patterns => (is_in_patterns, brace) = (false, at)
       else => {}
     }
   }
 
-  if brace is some(at) { offset_of(text, found, at) } else { text.size }
+  offset_of(text, found, try brace)
 }
 
 // Returns the offset of \endinput, or else of the end.

@@ -562,7 +562,7 @@ test "an exception finishes what patterns can't repair, and the new file passes"
   with_files("b9l\n", "pub-lic\nta-ble\n", () => {
     expect run_command("p w --repair new --add-exceptions")
       == CommandResult { exit_code: 1, stdout }
-    expect read_file("new") == "b9l\n.ta1ble.\n\\hyphenation\{\nta-ble\n}\n"
+    expect read_file("new") == "\\patterns\{\nb9l\n.ta1ble.\n}\n\\hyphenation\{\nta-ble\n}\n"
     expect run_command("new w") == CommandResult {
       stdout: "2 of 2 words hyphenated correctly, with 2 patterns and 1 exception.\n",
     }
@@ -719,9 +719,10 @@ test "the whole report with new exceptions, and the file, are the model's" (samp
     job = Job { language, words }
     repairs = job.repairs()
     added = job.exceptions(repairs).map(index => "{words[index]}\n").join("")
-    group = if added.is_empty() { "" } else { "\\hyphenation\{\n{added}}\n" }
     patterns = language.patterns + repairs.map(repair => repair.text)
-    expect read_file("new") == patterns.map(text => "{text}\n").join("") + group
+    list = patterns.map(text => "{text}\n").join("")
+    grouped = "\\patterns\{\n{list}}\n\\hyphenation\{\n{added}}\n"
+    expect read_file("new") == if added.is_empty() { list } else { grouped }
   })
 }
 

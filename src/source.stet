@@ -23,12 +23,17 @@ fn Token.error(self, reason: Str) -> SyntaxError {
   SyntaxError { place: @place(), token: @text, reason }
 }
 
+// Returns the byte-order marks that begin a line, and the rest. Files that were joined leave them
+// at the start of any line.
+fn split_marks(line: Str) -> (Str, Str) {
+  unicode.split_prefix_where(line, char => char == '\u{feff}')
+}
+
 // Splits text into entries, commands and braces.
 fn tokens(file: Str, text: Str) -> List<Token> {
   var found = List<Token>()
   for index, line in text.lines() {
-    // Files that were joined leave their byte-order marks at the starts of lines.
-    (_, unmarked) = unicode.split_prefix_where(line, char => char == '\u{feff}')
+    (_, unmarked) = split_marks(line)
     (code, _) = unmarked.cut('%')
     for run in unicode.words(code) {
       var start = 0

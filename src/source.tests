@@ -79,12 +79,20 @@ test "patterns are added at the end of the last group of patterns" {
   expect added_to(`\patterns{}\endinput\patterns{}`) == `\patterns{/x1/y2/}\endinput\patterns{}`
 }
 
-test "with no such group, patterns are added where the input ends" {
+test "in a plain list, patterns are added where the input ends" {
   expect added_to("") == "x1/y2/"
   expect added_to(each("a1", "a1/")) == "a1/x1/y2/"
   expect added_to(`a1 % \patterns{} \endinput`) == `a1 % \patterns{} \endinput/x1/y2/`
   expect added_to(`a1/\endinput/\patterns{}`) == `a1/x1/y2/\endinput/\patterns{}`
-  expect added_to(`\hyphenation{/a}\endinput`) == `\hyphenation{/a}/x1/y2/\endinput`
+}
+
+test "in a file whose only groups are of exceptions, patterns are added in a group of their own" {
+  group = `\patterns{/x1/y2/}/`
+  expect added_to(`\hyphenation{/a}\endinput`) == `\hyphenation{/a}/` + group + `\endinput`
+  expect added_to(`a1/\hyphenation{}/b1 % \patterns{}`)
+    == `a1/\hyphenation{}/b1 % \patterns{}/` + group
+  expect added_to(`\hyphenation{}/ \endinput\patterns{}`)
+    == `\hyphenation{}/` + group + ` \endinput\patterns{}`
 }
 
 test "added lines end as the first line does, and a byte-order mark stays first" {
@@ -100,11 +108,15 @@ test "added patterns are read in order, and nothing else changes, however the fi
   text = lay_out(runs, is_ended).text
   expect with_patterns(text, []) == text
 
-  // Cutting one piece out of the new text leaves the old, and that piece has only the patterns.
+  // Cutting one piece out of the new text leaves the old, and that piece has only the patterns and
+  // any group that they need.
   longer = with_patterns(text, ["q1", "z2"])
-  at = text.common_prefix(longer).size
-  end = at + longer.size - text.size
-  expect longer[end..] == text[at..] and unicode.words(longer[at..end]) == ["q1", "z2"]
+  has_patterns = runs.any(((run, _)) => run is :patterns)
+  needs_group = not has_patterns and runs.any(((run, _)) => run is :exceptions)
+  ending = first_line_ending(text)
+  piece = (if needs_group { `\patterns{/q1/z2/}/` } else { "q1/z2/" }).replace("/", ending)
+  (head, some(tail)) = longer.cut_text(piece) else panic("the patterns aren't there")
+  expect text == head + tail or text == head.trim_suffix(ending) + tail
 
   (before, after) = (parse_patterns("p", text), parse_patterns("p", longer))
   expect after.words.map(word => word.text) == before.words.map(word => word.text)
@@ -115,7 +127,7 @@ test "added patterns are read in order, and nothing else changes, however the fi
 
   lines = with_line_feeds(longer).lines().map(line => line.trim())
   expect lines.has("q1") and lines.has("z2")
-  if runs.any(((run, _)) => run is :patterns) { expect longer[end..].trim().starts_with(`}`) }
+  if has_patterns { expect tail.trim().starts_with(`}`) }
 }
 
 // As in `added_to`, a slash stands for a line feed.
@@ -125,18 +137,30 @@ fn excepted_in(text: Str) -> Text {
 
 test "exceptions are added in a group of their own, where the input ends" {
   group = `\hyphenation{/X-y/z/}/`
-  expect excepted_in("") == group
-  expect excepted_in(each("a1", "a1/")) == "a1/{group}"
-  expect excepted_in(`a1 % \endinput`) == `a1 % \endinput/` + group
+  expect excepted_in(`a1 \hyphenation{} % \endinput`) == `a1 \hyphenation{} % \endinput/` + group
   expect excepted_in(`\patterns{}\hyphenation{a}b1/`) == `\patterns{}\hyphenation{a}b1/` + group
-  expect excepted_in(`a1/  \endinput/\endinput`) == "a1/{group}  \\endinput/\\endinput"
   expect excepted_in(`\patterns{}\endinput a1`) == `\patterns{}/` + group + `\endinput a1`
 }
 
-test "the lines of added exceptions end as those of added patterns do" {
+test "a plain list that gets exceptions becomes a group, after any byte-order marks" {
+  (open, close) = (`\patterns{/`, `}/\hyphenation{/X-y/z/}/`)
+  expect excepted_in("") == open + close
+  expect excepted_in(each("a1", "a1/")) == "{open}a1/{close}"
+  expect excepted_in(`a1 % \endinput`) == "{open}a1 % \\endinput/{close}"
+  expect excepted_in(`a1/  \endinput/\endinput`) == "{open}a1/{close}  \\endinput/\\endinput"
+  expect excepted_in(`% \patterns{}/\endinput\patterns{}`)
+    == open + `% \patterns{}/` + close + `\endinput\patterns{}`
+
+  marks = each("\u{feff}", "\u{feff}\u{feff}")
+  expect excepted_in("{marks} a1/") == "{marks}{open} a1/{close}"
+}
+
+test "the lines of added exceptions and groups end as those of added patterns do" {
   end = each("\n", "\r\n", "\r")
   expect with_exceptions(with_patterns("a1{end}b1\n\\endinput\r\n", ["x1"]), ["y-z"])
-    == "a1{end}b1\nx1{end}\\hyphenation\{{end}y-z{end}}{end}\\endinput\r\n"
+    == "\\patterns\{{end}a1{end}b1\nx1{end}}{end}\\hyphenation\{{end}y-z{end}}{end}\\endinput\r\n"
+  expect with_patterns("\\hyphenation\{{end}}\n", ["x1"])
+    == "\\hyphenation\{{end}}\n\\patterns\{{end}x1{end}}{end}"
 }
 
 test "added exceptions are read last, and nothing else changes, however the file is laid out" (
@@ -146,17 +170,20 @@ test "added exceptions are read last, and nothing else changes, however the file
   Layout { text, patterns, words } = lay_out(runs, is_ended)
   expect with_exceptions(text, []) == text
 
-  // Cutting the group out of the new text leaves the old, but for a line that had to be ended.
+  // Cutting the new lines out of the new text leaves the old, but for a line that had to be ended.
   longer = with_exceptions(text, ["Q-q", "z"])
   end = first_line_ending(text)
-  (before, some(after)) =
-    longer.cut_text("\\hyphenation\{{end}Q-q{end}z{end}}{end}") else panic("the group isn't there")
+  is_plain = runs.all(((run, _)) => run is :bare)
+  (open, close) = if is_plain { ("\\patterns\{{end}", "}{end}") } else { ("", "") }
+  rest = longer.strip_prefix(open) else panic("the list isn't in a group")
+  group = "{close}\\hyphenation\{{end}Q-q{end}z{end}}{end}"
+  (before, some(after)) = rest.cut_text(group) else panic("the group isn't there")
   expect text == before + after or text == before.trim_suffix(end) + after
   expect after.trim() == if is_ended { "\\endinput\nx1y" } else { "" }
 
-  // The old entries even keep their lines.
+  // The old entries even keep their lines, unless a first line was added.
   found = parse_patterns("p", longer).words
-  expect patterns_in(longer) == patterns
+  expect patterns_in(longer) == if is_plain { patterns_in("\n{text}") } else { patterns }
   expect found[..words.size].map(word => "{word.text} {word.place}") == words
   expect found[words.size..].map(word => word.text) == ["Q-q", "z"]
 }

@@ -40,7 +40,7 @@ assert len(left) == REPEAT_COUNT - 1 and all(line.endswith(": ax  at a|x") for l
 assert seconds < 60
 
 with open("repaired", encoding="utf-8") as file:
-    assert file.read().splitlines() == ["a9", "\\hyphenation{", *added, "}"]
+    assert file.read().splitlines() == ["\\patterns{", "a9", "}", "\\hyphenation{", *added, "}"]
 
 second = run("repaired", "words")
 assert [line.split(",")[0] for line in section(second, "Wrong breaks")] == left

@@ -792,6 +792,14 @@ test "new patterns get a group of their own in a file that has only exceptions" 
   })
 }
 
+test "a comment that touches the last pattern is moved off it, so TeX adds nothing to it"
+    with scenarios {
+  with_files("\\patterns\{\nb1l% as in public\n}\n", "pub-lic\npa-per\n", () => {
+    expect run_command("p w --repair new").exit_code == 1
+    expect read_file("new") == "\\patterns\{\nb1l % as in public\n.pa1per.\n}\n"
+  })
+}
+
 // A longer file would seldom be a plain list, or have just one kind of group.
 type FewRuns = List<(Run, List<Separator>)> where it.size <= 3
 

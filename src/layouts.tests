@@ -9,6 +9,8 @@ pub table Separator | text: Str             | line_count: Int {
   cr                | "\r"                  | 1
   blank_line        | " \n\n "              | 2
   comment           | "%x1y \\endinput %\n" | 1
+  two_comments      | "%\r\n  % x1y\r\n  "  | 2
+  comment_and_blank | "%\r\r"               | 2
   cr_comment        | " % x1y\r"            | 1
   joined_file       | "\n\u{feff}"          | 1
   joined_comment    | "\n\u{feff}% x1y\n"   | 2

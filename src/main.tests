@@ -4,7 +4,7 @@ import ./layouts { Run, Separator }
 import ./model_repairs { Job }
 import ./model_report
 import ./samples { Sample, Stubborn }
-import ./typesetter
+import ./typesetter { Typesetter }
 
 // Runs a test's commands with the patterns in the file p, and the words in w.
 fn with_files(patterns: Str, words: Str, scene: fn()) {
@@ -828,10 +828,12 @@ test "a typesetter reads each repair, and all that it read before, however the f
     repaired = read_file("new") else panic("nothing was saved")
     expect keeps_in_order(repaired, text)
 
-    var expected = typesetter.read(text)
-    if words.contains("pi-per") { expected.patterns.push(".pi1per.") }
-    if words.contains(monotonous) { expected.exceptions.push(monotonous) }
-    expect typesetter.read(repaired) == expected
+    for typesetter in Typesetter.all {
+      var expected = typesetter.read(text)
+      if words.contains("pi-per") { expected.patterns.push(".pi1per.") }
+      if words.contains(monotonous) { expected.exceptions.push(monotonous) }
+      expect typesetter.read(repaired) == expected
+    }
   })
 }
 

@@ -8,19 +8,24 @@ pub data Reading {
   exceptions: List<Text> = [],
 }
 
-fn without_comments(text: Str) -> Text {
-  var code = "", is_comment = false
-  for char in text.chars {
-    if char is '\n' | '\r' { is_comment = false } else if char == '%' { is_comment = true }
-    if not is_comment and char != '\u{feff}' { code.push_char(char) }
+// TeX drops a comment's line end too, and the next line's indentation.
+pub type Typesetter = groff | tex
+
+fn Typesetter.without_comments(self, text: Str) -> Text {
+  var code = "", is_joined = false
+  for line in text.replace("\u{feff}", "").replace("\r\n", "\n").replace("\r", "\n").split('\n') {
+    (kept, comment) = line.cut('%')
+    code.add(if is_joined { kept.trim_start() } else { kept })
+    is_joined = self is :tex and comment is not none
+    if not is_joined { code.add("\n") }
   }
 
   code
 }
 
 // As in groff, patterns outside a group are ignored if the file has any group.
-pub fn read(text: Str) -> Reading {
-  (code, _) = without_comments(text).cut_text(`\endinput`)
+pub fn Typesetter.read(self, text: Str) -> Reading {
+  (code, _) = @without_comments(text).cut_text(`\endinput`)
   spaced = code.replace(`\`, ` \`).replace(`{`, " ").replace(`}`, ` } `)
   var reading = Reading {}, command = if code.has('\\') { `}` } else { `\patterns` }
   for word in unicode.words(spaced) {

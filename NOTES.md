@@ -30,6 +30,7 @@
 13. No existing file is ever changed.
 14. `--add-exceptions` never changes which patterns are added.
 15. Unless the pattern file has both a group and a pattern outside any group, FILE never has both.
+16. FILE keeps all of the pattern file's text in order, and TeX would join no new pattern to another.
 
 ## Other rules
 - Case is ignored a character at a time, and nothing is composed or decomposed, before or after. So
@@ -97,6 +98,9 @@
 - The new patterns go, in that order, at the end of the last `\patterns` group. If there's none, they
   go before `\endinput`, or else at the end of the file, and there they're between the lines
   `\patterns{` and `}` if the file has a `\hyphenation` group.
+- If a `%` touches a pattern, and the next entry in FILE is a new pattern of the same group or plain
+  list, one space goes before that `%`, even if more comments come between. Any whitespace keeps a
+  `%` from touching, even a no-break space.
 - Any new exceptions then go in one new `\hyphenation` group, just before `\endinput`, or else at the
   end of the file. `\hyphenation{`, each exception and `}` have a line each. If the pattern file has
   no group, FILE then begins with the line `\patterns{`, after any byte-order marks, and has the line

@@ -83,6 +83,8 @@ margins. So list the words that matter, and give margins no wider than the types
 - FILE has all of the pattern file's text, with the repairs added one to a line, inside the last
   `\patterns` group if there is one. If there are only `\hyphenation` groups, the repairs get a new
   `\patterns` group.
+- If a comment touches the pattern just before the repairs, as in `b1l% note`, it gets a space before
+  its `%`. Otherwise TeX would join that pattern to the first repair.
 - FILE has to be a new file. If it exists or can't be written, there's no report.
 - Any mistakes that are left are listed under "Beyond repair". Those include a mistake that's blamed
   on an exception, one with a winning 9, and one at a gap where two listings of a word disagree.

@@ -12,7 +12,10 @@ pub fn with_patterns(text: Str, added: [Text]) -> Text {
     return with_lines_at(text, at, group_lines(`\patterns`, added))
   }
 
-  with_lines_at(text, at, added)
+  // TeX drops a comment's line end, and would join a pattern that touches one to the first new one.
+  var longer = with_lines_at(text, at, added)
+  if comment_on_last_entry(plain[..at]) is some(comment) { longer.insert(comment, " ") }
+  longer
 }
 
 // Returns the text with the exceptions in a new group, after every entry that's read. A plain list
@@ -85,6 +88,14 @@ fn end_of_input(text: Str) -> Int {
   found = tokens("", text)
   at = found.find_where(token => token.text == `\endinput`) else return text.size
   offset_of(text, found, at)
+}
+
+// Returns the offset of the comment, if the text's last token is an entry and a comment touches it.
+fn comment_on_last_entry(text: Str) -> Int? {
+  found = tokens("", text)
+  last = try found.last()
+  end = offset_of(text, found, found.size - 1) + last.text.size
+  if last.text != `{` and text[end..].starts_with("%") { end } else { none }
 }
 
 // Returns where the token at `index` begins. Only whitespace or a byte-order mark can come before a

@@ -101,6 +101,33 @@ test "added lines end as the first line does, and a byte-order mark stays first"
   expect added_to("\u{feff}\\endinput") == "\u{feff}/x1/y2/\\endinput"
 }
 
+test "a space goes before a comment that touches the pattern before the new ones" {
+  expect added_to(each("a1%b", "a1%b/")) == "a1 %b/x1/y2/"
+  expect added_to(`a1%/a1%a1%//% c/\endinput%`) == `a1%/a1 %a1%//% c/x1/y2/\endinput%`
+  expect added_to(`\patterns{a1%/}\patterns{é1%/ }b1%`)
+    == `\patterns{a1%/}\patterns{é1 %/x1/y2/ }b1%`
+  expect with_patterns("a1\r\nb1%\r\n%\r", ["x1"]) == "a1\r\nb1 %\r\n%\rx1\r\n"
+}
+
+test "other comments stay as they are" {
+  expect added_to("a1%/b1\t%") == "a1%/b1\t%/x1/y2/"
+  expect added_to(`\patterns{a1}%`) == `\patterns{a1/x1/y2/}%`
+  expect added_to(`a1%/\patterns{%/}`) == `a1%/\patterns{%/x1/y2/}`
+  expect added_to(`\hyphenation{a%/}b1%`) == `\hyphenation{a%/}b1%/\patterns{/x1/y2/}/`
+  expect excepted_in("a1%") == `\patterns{/a1%/}/\hyphenation{/X-y/z/}/`
+}
+
+// The file's text, with a space before any comment that touches the last entry of that run.
+fn spaced_after(runs: [(Run, List<Separator>)], is_ended: Bool, last_run: Int?) -> Text {
+  var text = lay_out(runs, is_ended).text
+  if last_run is some(at) and runs[at].1.last() is some(last) and last.text.starts_with("%") {
+    run_end = lay_out(runs[..at + 1], false).text.trim_suffix(`}`).size
+    text.insert(run_end - last.text.size, " ")
+  }
+
+  text
+}
+
 test "added patterns are read in order, and nothing else changes, however the file is laid out" (
   runs: List<(Run, List<Separator>)>,
   is_ended: Bool,
@@ -108,15 +135,20 @@ test "added patterns are read in order, and nothing else changes, however the fi
   text = lay_out(runs, is_ended).text
   expect with_patterns(text, []) == text
 
-  // Cutting one piece out of the new text leaves the old, and that piece has only the patterns and
-  // any group that they need.
-  longer = with_patterns(text, ["q1", "z2"])
   has_patterns = runs.any(((run, _)) => run is :patterns)
   needs_group = not has_patterns and runs.any(((run, _)) => run is :exceptions)
+  extended_run = runs.find_last_where(((run, separators)) => {
+    if has_patterns { run is :patterns } else { not needs_group and not separators.is_empty() }
+  })
+
+  // Cutting one piece out of the new text leaves the old, but for a space before a comment. That
+  // piece has only the patterns and any group that they need.
+  longer = with_patterns(text, ["q1", "z2"])
+  spaced = spaced_after(runs, is_ended, extended_run)
   ending = first_line_ending(text)
   piece = (if needs_group { `\patterns{/q1/z2/}/` } else { "q1/z2/" }).replace("/", ending)
   (head, some(tail)) = longer.cut_text(piece) else panic("the patterns aren't there")
-  expect text == head + tail or text == head.trim_suffix(ending) + tail
+  expect spaced == head + tail or spaced == head.trim_suffix(ending) + tail
 
   (before, after) = (parse_patterns("p", text), parse_patterns("p", longer))
   expect after.words.map(word => word.text) == before.words.map(word => word.text)

@@ -261,6 +261,25 @@ test "an empty word list is refused" with scenarios {
   })
 }
 
+test "a word after the end of the list is refused, and not left out of the audit" with scenarios {
+  with_files("b1l\n", "pub-lic\n\\endinput\nta-ble\n", () => {
+    expect run_command("p w {each("", "--repair new")}")
+      == refusal(`w:3: ta-ble: a word list can't go on after \endinput`)
+    expect read_file("new") is none
+  })
+}
+
+test "comments may follow the end of the list, and anything that of the other files"
+    with scenarios {
+  patterns = "b1l % rule #1\n\\endinput\n# not read\n"
+  with_files(patterns, "pub-lic\npro-ject\n\\endinput % the end\n\n% ta-ble\n", () => {
+    write_file("e", "pro-ject\n\\endinput\npu-blic\n")
+    expect run_command("p w e") == CommandResult {
+      stdout: "2 of 2 words hyphenated correctly, with 1 pattern and 1 exception.\n",
+    }
+  })
+}
+
 test "a list that ends before its first word is refused, though there are exceptions"
     with scenarios {
   with_files("a1b\n", "% the list\n\\endinput\nta-ble\n", () => {

@@ -28,9 +28,13 @@ spec fn Token.is_source_of(self, text: Str, place: Place) -> Bool {
   text == @text and place.file == @file and place.line == @line
 }
 
+spec fn are_read_from(words: [Word], found: [Token]) -> Bool {
+  words.size == found.size
+    and every at, word in words { found[at].is_source_of(word.text, word.place) }
+}
+
 spec fn Contents.has_just(self, patterns: [Token], words: [Token]) -> Bool {
   @patterns.size == patterns.size
-    and @words.size == words.size
     and every at, pattern in @patterns { patterns[at].is_source_of(pattern.text, pattern.place) }
-    and every at, word in @words { words[at].is_source_of(word.text, word.place) }
+    and are_read_from(@words, words)
 }

@@ -3,7 +3,6 @@ import cli
 import io
 import system
 import ./audit { Findings, Inputs }
-import ./entries { Word }
 import ./exceptions { Exceptions }
 import ./margins { Margin, Margins }
 import ./matcher { Matcher }
@@ -35,23 +34,28 @@ spec fn Options.lacks_repair(self) -> Bool { @add_exceptions and @repair is none
 
 type NoWords {}
 
-fn read_words(file: cli.File) -> List<Word> {
-  source.parse_words(file.text(), io.read_text(file.path()))
-}
-
 fn read_inputs(options: Options) -> Inputs {
   // The list is called empty only if it was read, and had no words.
   claim if fails NoWords(_) {
-    any source.parse_words(name, _) returned listed {
+    any source.parse_word_list(name, _) returned listed {
       name == options.words.text() and listed.is_empty()
+    }
+  }
+
+  // The words to audit are all those in the list's text.
+  claim if succeeds {
+    any source.parse_word_list(_, text) returned listed {
+      io.read_text(options.words.path(), _) returned text and result.words == listed
     }
   }
 
   pattern_text = io.read_text(options.patterns.path())
   contents = source.parse_patterns(options.patterns.text(), pattern_text)
-  words = read_words(options.words)
+  words = source.parse_word_list(options.words.text(), io.read_text(options.words.path()))
   var exceptions = take contents.words
-  if options.exceptions is some(file) { exceptions.append(read_words(file)) }
+  if options.exceptions is some(file) {
+    exceptions.append(source.parse_exceptions(file.text(), io.read_text(file.path())))
+  }
 
   // This comes last, so that a malformed entry in any file is reported first.
   if words.is_empty() { fail NoWords {} }

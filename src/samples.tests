@@ -123,7 +123,7 @@ pub fn Stubborn.word_list(self) -> List<Text> {
 
 pub fn matcher_of(text: Str) -> Matcher { Matcher(source.parse_patterns("p", text).patterns) }
 
-pub fn words_of(text: Str) -> List<Word> { source.parse_words("w", text) }
+pub fn words_of(text: Str) -> List<Word> { source.parse_word_list("w", text) }
 
 pub fn inputs_of(language: Language, words: [Text]) -> Inputs {
   pattern_text = language.patterns.join("\n")

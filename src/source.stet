@@ -133,14 +133,28 @@ pub fn parse_patterns(file: Str, text: Str) -> Contents {
   parse(file, text, :pattern)
 }
 
-// Reads a word list or an exception file.
-pub fn parse_words(file: Str, text: Str) -> List<Word> {
+pub fn parse_exceptions(file: Str, text: Str) -> List<Word> {
   claim if succeeds { result.all(is_word_as_written) }
   claim every parse_tokens(_, ungrouped) returned contents {
     ungrouped is :word and succeeds and result == contents.words
   }
 
   claim parse_tokens called
+
+  parse(file, text, :word).words
+}
+
+pub fn parse_word_list(file: Str, text: Str) -> List<Word> {
+  claim if succeeds { result.all(is_word_as_written) }
+
+  // No word is left out: the result has every entry in the file, wherever it stands.
+  claim every tokens(_, _) returned found {
+    if succeeds {
+      are_read_from(result, found.filter(token => token.is_entry()))
+    }
+  }
+
+  claim tokens(file, with_line_feeds(text)) called
 
   parse(file, text, :word).words
 }

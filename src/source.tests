@@ -35,9 +35,13 @@ test "a TeX file may hold both patterns and exceptions" {
 }
 
 test "a file of words may be grouped, but has no patterns" {
-  expect parse_words("w", each("a-b c", `\hyphenation{a-b c}`)).map(word => word.text)
-    == ["a-b", "c"]
-  expect parse_words("w", each("a1b", `\patterns{a1b}`)) fails SyntaxError { .. }
+  good = each("a-b c", `\hyphenation{a-b c}`)
+  expect parse_word_list("w", good).map(word => word.text) == ["a-b", "c"]
+  expect parse_exceptions("w", good) == parse_word_list("w", good)
+
+  bad = each("a1b", `\patterns{a1b}`)
+  expect parse_word_list("w", bad) fails SyntaxError { .. }
+  expect parse_exceptions("w", bad) fails SyntaxError { .. }
 }
 
 test "an error gives its line, its entry and the reason" {
@@ -64,6 +68,36 @@ table Piece  | text: Str {
 
 test "any text is read or refused, without a panic" (pieces: List<Piece>, noise: Text) {
   _ = complaint(pieces.map(piece => piece.text).join("") + noise)
+}
+
+table ListPiece | text: Str {
+  word          | "é "
+  group         | `\hyphenation{é}`
+  end           | `\endinput `
+  comment       | "%"
+  lf            | "\n"
+  joined_file   | "\r\u{feff}"
+}
+
+test "a word list is read whole, or refused if it goes on after its end" (pieces: List<ListPiece>) {
+  var word_count = 0, is_comment = false, is_ended = false, goes_on = false
+  for piece in pieces {
+    match piece {
+      :lf | :joined_file => is_comment = false
+      :comment => is_comment = true
+      _ if is_comment => {}
+      _ if is_ended => goes_on = true
+      :end => is_ended = true
+      :word | :group => word_count += 1
+    }
+  }
+
+  text = pieces.map(piece => piece.text).join("")
+  if goes_on {
+    expect parse_word_list("w", text) fails SyntaxError { .. }
+  } else {
+    expect parse_word_list("w", text).size == word_count
+  }
 }
 
 // The texts are written with a slash for each line feed.

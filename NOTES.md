@@ -19,8 +19,8 @@
 7. A redundant pattern's example is a gap where it has a digit, and a pattern that stays wins.
 8. Each digit, dot and hyphen is read into the gap where it was written.
 9. An audit exits with 0 or 1 only if its whole report was written.
-10. An audit exits with 0 only if at least one word was audited, and every listed word is hyphenated
-    correctly.
+10. An audit exits with 0 only if the list has a word, and every word of it, outside comments, was
+    audited and is hyphenated correctly.
 11. Adding any or all of the repairs never turns a correct gap of a trusted word into a mistake, even
     once the redundant patterns and needless exceptions are deleted. The trusted words are the
     listed words and the exceptions that aren't replaced, each with its own breaks. New exceptions
@@ -56,8 +56,8 @@
   a file that's missing or can't be read, gets its own message instead.
 - A line, and so a comment, ends at LF, CR LF or a lone CR.
 - A comment separates entries, though TeX would join `a1b%` to the next line.
-- Entries after `\endinput` are ignored without a warning. So if two TeX files are joined, and the
-  first has one, the second isn't read.
+- In the pattern file and the exception file, all that follows `\endinput` is ignored without a
+  warning. So if two TeX files are joined, and the first has one, the second isn't read.
 - A 0 in a pattern is the same as no digit.
 - Repeated patterns all apply. A word that's listed twice is audited and counted twice.
 - The last exception for a word applies. Those in the pattern file come before the exception file's.

@@ -50,6 +50,8 @@ Untested patterns (1)
 - In a pattern, a dot stands for the word's start or end. In a word, a hyphen marks each break.
 - A word list with no words is refused, even if there are exceptions. The other two files may be
   empty.
+- The pattern file and the exception file end at `\endinput`. A word list is refused if anything but
+  whitespace and comments follows one, so that no word is left out.
 - `--left-min` and `--right-min` are the fewest letters before and after a break, 1 by default. Gaps
   nearer the ends are ignored, so every finding, and all that's said below, is about the other gaps.
 - The exit code is 0 if every word is hyphenated correctly, 1 if there's a wrong or missed break,
@@ -124,6 +126,7 @@ Reading, once a file has been split at whitespace and braces, and its comments d
 
 - If a file is accepted, each entry before `\endinput` is read once and in order, as a pattern or a
   word according to its group.
+- If a word list is accepted, every entry in it is audited, and nothing else is.
 - Each character of an entry is lowercased by itself, and is otherwise kept as written. Each letter,
   digit, dot and hyphen is read into the place where it stands, and none is added.
 - Taken by itself, a pattern or a word is refused just when it's malformed. No pattern is accepted
@@ -186,9 +189,10 @@ src/repairs.stet. They take Stet's Unicode tables as given.
 
 - Splitting a file, dropping comments and byte-order marks, and numbering lines.
 - That a well-formed file is accepted, which arrangements of TeX's groups are allowed, and which
-  characters beyond ASCII a word may have. That a malformed entry is reported ahead of an empty list.
-- Handing each file's entries and each margin to the audit. That includes the exceptions in the
-  pattern file, and that those in the exception file override them.
+  characters beyond ASCII a word may have. That a malformed entry is reported ahead of an empty list,
+  and that a command or a brace after a list's `\endinput` is refused.
+- Handing the patterns, the exceptions and each margin to the audit. That includes the exceptions in
+  the pattern file, and that those in the exception file override them.
 - The text of error messages and of the report: that each finding is printed, under the right
   heading, and the totals in the last lines. The command's whole report is compared with a slow
   model's on generated languages, which have capitals, combining marks and look-alike letters, and

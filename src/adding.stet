@@ -86,7 +86,7 @@ fn end_of_patterns(text: Str) -> Int? {
 // Returns the offset of \endinput, or else of the end.
 fn end_of_input(text: Str) -> Int {
   found = tokens("", text)
-  at = found.find_where(token => token.text == `\endinput`) else return text.size
+  at = end_index(found) else return text.size
   offset_of(text, found, at)
 }
 

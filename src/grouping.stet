@@ -24,6 +24,13 @@ spec fn entries_of(found: [Token], ungrouped: Kind, kind: Kind) -> [Token] {
   if last.is_entry() and kind_after(before, ungrouped) == kind { earlier + [last] } else { earlier }
 }
 
+proof fn entries_are_words(found: [Token]) {
+  require entries_of(found, :word, :pattern).is_empty()
+  claim entries_of(found, :word, :word) == found.filter(token => token.is_entry())
+
+  if not found.is_empty() { entries_are_words(found[..found.size - 1]) }
+}
+
 spec fn Token.is_source_of(self, text: Str, place: Place) -> Bool {
   text == @text and place.file == @file and place.line == @line
 }

@@ -284,17 +284,23 @@ test "a list that ends before its first word is refused, though there are except
     with scenarios {
   with_files("a1b\n", "% the list\n\\endinput\nta-ble\n", () => {
     write_file("e", "ta-ble\n")
+    expect run_command("p w e") == refusal(`w:3: ta-ble: a word list can't go on after \endinput`)
+
+    write_file("w", "% the list\n\\endinput\n")
     expect run_command("p w e") == refusal("w: the word list has no words")
   })
 }
 
-test "a list is refused just when no word is read from it, however it's laid out" with scenarios {
+test "a list is called empty just when it has no words, however it's laid out" with scenarios {
   lead = each("", "\u{feff}", " \r\n\t", "% a-b\n", "% a-b\u{2028}a-b\r", `\hyphenation{}`)
   word = each("", "a-b")
-  end = each("", "% a-b", `\endinput a-b`)
+  end = each("", "% a-b", `\endinput % a-b`, `\endinput a-b`)
   with_files(`a1b \hyphenation{a-b}`, "{lead}{word}{end}", () => {
     run = run_command("p w")
-    if word.is_empty() {
+    if end == `\endinput a-b` {
+      line = if lead.has('\n') or lead.has('\r') { 2 } else { 1 }
+      expect run == refusal("w:{line}: a-b: a word list can't go on after \\endinput")
+    } else if word.is_empty() {
       expect run == refusal("w: the word list has no words")
     } else {
       expect run.exit_code == 0 and run.stdout.contains("1 of 1 word ")

@@ -51,6 +51,8 @@ fn tokens(file: Str, text: Str) -> List<Token> {
   found
 }
 
+fn end_index(found: [Token]) -> Int? { found.find_where(token => token.text == `\endinput`) }
+
 pub spec fn Contents.is_as_written(self) -> Bool {
   @patterns.all(is_pattern_as_written) and @words.all(is_word_as_written)
 }
@@ -69,7 +71,7 @@ fn Contents.add(edit self, kind: Kind, token: Token) {
 // Entries outside any group are of the kind `ungrouped`.
 fn parse_tokens(found: [Token], ungrouped: Kind) -> Contents {
   // Each entry before \endinput is read once, in order, as the kind that its group says.
-  spec used = found[..found.find_where(token => token.text == `\endinput`) else found.size]
+  spec used = found[..end_index(found) else found.size]
   claim if succeeds {
     result.has_just(entries_of(used, ungrouped, :pattern), entries_of(used, ungrouped, :word))
   }
@@ -156,5 +158,13 @@ pub fn parse_word_list(file: Str, text: Str) -> List<Word> {
 
   claim tokens(file, with_line_feeds(text)) called
 
-  parse(file, text, :word).words
+  plain = with_line_feeds(text)
+  found = tokens(file, plain)
+  contents = parse_tokens(found, :word)
+  if end_index(found) is some(end) and found.get(end + 1) is some(token) {
+    fail token.error(`a word list can't go on after \endinput`)
+  }
+
+  proof entries_are_words(found[..end_index(found) else found.size])
+  contents.words
 }

@@ -53,6 +53,23 @@ test "an error gives its line, its entry and the reason" {
   expect complaint(`\input other`) == `p:1 \input: this TeX command can't be used here`
 }
 
+fn list_complaint(text: Str) -> Text {
+  _ = parse_word_list("w", text) catch e { return "{e.place} {e.token}: {e.reason}" }
+  "accepted"
+}
+
+test "the first entry, command or brace after a word list's end is refused" {
+  token = each("a-b", "1-", `\endinput`, `\hyphenation`, `{`, `}`)
+  expect list_complaint("a\\endinput % b\r\u{feff}\u{a0}{token} c")
+    == "w:2 {token}: a word list can't go on after \\endinput"
+}
+
+test "a fault before a word list's end is reported first" {
+  expect list_complaint(`a- \endinput b`) == "w:1 a-: a hyphen has to be between two letters"
+  expect list_complaint(`\hyphenation{a \endinput b}`)
+    == `w:1 \endinput: this TeX command can't be used here`
+}
+
 table Piece  | text: Str {
   patterns   | `\patterns`
   exceptions | `\hyphenation`

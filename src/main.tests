@@ -342,6 +342,17 @@ test "a pattern with an invisible character is refused, not called untested" wit
   })
 }
 
+test "a # comment is refused, and not applied as patterns" with scenarios {
+  reason = "a pattern can't have a #; comments begin with %"
+  with_files("# b1l is for public\nb1l\n", "pub-lic\n", () => {
+    expect run_command("p w {each("", "--repair new")}") == refusal("p:1: #: {reason}")
+    expect read_file("new") is none
+
+    write_file("p", "a1b\nb1l#12\n")
+    expect run_command("p w") == refusal("p:2: b1l#12: {reason}")
+  })
+}
+
 test "a reader that goes away ends the tool with 141" with scenarios {
   with_files("a1b", "a-b", () => {
     process = start_command("p w")

@@ -24,6 +24,7 @@ pub spec fn pattern_gap(chars: [Char], at: Int) -> Int {
 pub spec fn fits_pattern(chars: [Char], at: Int) -> Bool {
   char = chars.get(at) else return false
   char != '^'
+    and char != '#'
     and unicode.category(char) is not :control
     and (is_word_letter(char) or not unicode.is_default_ignorable(char))
     and (char != '.' or at == 0 or at == chars.size - 1)

@@ -87,6 +87,20 @@ test "any text is read or refused, without a panic" (pieces: List<Piece>, noise:
   _ = complaint(pieces.map(piece => piece.text).join("") + noise)
 }
 
+test "a pattern file is never accepted with a # that isn't commented out or past its end" (
+  runs: List<(Run, List<Separator>)>,
+  is_ended: Bool,
+  position: Size,
+) {
+  var text = lay_out(runs, is_ended).text
+  offsets = unicode.char_indices(text).map(((at, _)) => at) + [text.size]
+  at = offsets[position % offsets.size]
+  is_comment = text[..at].split_in(line_ends).last()?.has('%') == true
+  is_past_end = is_ended and at > text.size - "\nx1y".size
+  text.insert(at, "#")
+  expect (complaint(text) == "accepted") == (is_comment or is_past_end)
+}
+
 table ListPiece | text: Str {
   word          | "é "
   group         | `\hyphenation{é}`

@@ -47,8 +47,10 @@
   so that a list that marks its breaks with `·` or `=` is refused and not misread. An enclosing
   mark, such as U+20DD, is refused too.
 - A pattern may have a visible character that no word may, since real ones have `-` or `·`. It's
-  always untested, and so is a slip such as `a1b,` or a `#` comment. A word with such a character,
-  as Catalan's `l·l`, can't be listed.
+  always untested, and so is a slip such as `a1b,`. A word with such a character, as Catalan's
+  `l·l`, can't be listed.
+- A `#` in a pattern is refused ahead of any other fault in that entry. A TeX command with a `#` in
+  it is refused as a command.
 - A byte-order mark at the start of any line is skipped, so files can be joined. Any other invisible
   character is refused in a pattern, unless a word may have it too.
 - The first malformed entry stops the audit, with its file and line.

@@ -40,7 +40,8 @@ Untested patterns (1)
         [--repair FILE [--add-exceptions]]
 
 - Files are UTF-8, with entries between whitespace and comments after `%`. TeX's `\patterns{…}`,
-  `\hyphenation{…}` and `\endinput` are understood. Other TeX commands and `^^` escapes are refused.
+  `\hyphenation{…}` and `\endinput` are understood. Other TeX commands and `^^` escapes are refused,
+  and so is a pattern with a `#`, which doesn't begin a comment.
 - **If a file has any group, a typesetter may ignore the patterns outside one,** as groff does.
   They're still audited, and `--repair` leaves them where they are, so move them into `\patterns{…}`.
 - Patterns, words and exceptions are compared character by character as they're written, so **encode
@@ -130,7 +131,7 @@ Reading, once a file has been split at whitespace and braces, and its comments d
 - Each character of an entry is lowercased by itself, and is otherwise kept as written. Each letter,
   digit, dot and hyphen is read into the place where it stands, and none is added.
 - Taken by itself, a pattern or a word is refused just when it's malformed. No pattern is accepted
-  with an invisible character that a word can't have.
+  with a `#`, or with an invisible character that a word can't have.
 
 The findings, before they're written out as text:
 

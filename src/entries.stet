@@ -31,6 +31,7 @@ pub data Word {
 }
 
 pub table Malformed | message: Str {
+  number_sign       | "a pattern can't have a #; comments begin with %"
   no_letters        | "a pattern needs a letter"
   two_digits        | "a gap can have only one digit"
   misplaced_dot     | "a dot can only be first or last in a pattern"
@@ -64,6 +65,10 @@ pub fn parse_pattern(text: Str, take place: Place) -> Pattern {
   }
 
   chars = lowercased(text)
+
+  // This reason comes first, since the entry was probably meant as a comment.
+  if chars.has('#') { fail Malformed.number_sign }
+
   var letters = List<Char>(), digits: List<Digit> = [0]
   for at, char in chars {
     invariant every seen in 0..at { notation.fits_pattern(chars, seen) }

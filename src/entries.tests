@@ -52,6 +52,11 @@ test "a malformed pattern is refused" {
   expect parse_pattern(each("a\u{feff}1b", "a1\u{ad}b", "\u{200e}a1b"), here) fails :invisible
 }
 
+test "a # is the reason given, whatever else is wrong with the pattern" {
+  other = each("", "a1b", "12", "a.b", "^^", "\u{1b}", "\u{feff}")
+  expect parse_pattern(each("#{other}", "{other}#"), here) fails :number_sign
+}
+
 test "a pattern may have zero-width joiners, as Indic ones do, and visible punctuation" {
   expect parse_pattern(each("2\u{200d}2", "1\u{200c}1", "8-7", "1·1"), here).letters.size == 1
 }

@@ -1,20 +1,20 @@
 // Adds patterns and exceptions to a pattern file's text, and keeps all that's there.
 part of source
 
-// Returns the text with each pattern on a line of its own, where it will be read as a pattern. The
-// text has to be one that `parse_patterns` accepts.
+// Returns the text with each pattern on a line of its own, where a typesetter will read it as a
+// pattern. The text has to be one that `parse_patterns` accepts.
 pub fn with_patterns(text: Str, added: [Text]) -> Text {
   if added.is_empty() { return text }
-  plain = with_line_feeds(text)
-  brace = end_of_patterns(plain)
-  at = brace else end_of_input(plain)
-  if brace is none and has_group(plain) {
+  lf_text = with_line_feeds(text)
+  brace = end_of_patterns(lf_text)
+  at = brace else end_of_input(lf_text)
+  if brace is none and has_group(lf_text) {
     return with_lines_at(text, at, group_lines(`\patterns`, added))
   }
 
   // TeX drops a comment's line end, and would join a pattern that touches one to the first new one.
   var longer = with_lines_at(text, at, added)
-  if comment_on_last_entry(plain[..at]) is some(comment) { longer.insert(comment, " ") }
+  if comment_on_last_entry(lf_text[..at]) is some(comment) { longer.insert(comment, " ") }
   longer
 }
 
@@ -22,10 +22,10 @@ pub fn with_patterns(text: Str, added: [Text]) -> Text {
 // becomes a group too. The text has to be one that `parse_patterns` accepts.
 pub fn with_exceptions(text: Str, added: [Text]) -> Text {
   if added.is_empty() { return text }
-  plain = with_line_feeds(text)
-  at = end_of_input(plain)
+  lf_text = with_line_feeds(text)
+  at = end_of_input(lf_text)
   group = group_lines(`\hyphenation`, added)
-  if has_group(plain) { return with_lines_at(text, at, group) }
+  if has_group(lf_text) { return with_lines_at(text, at, group) }
 
   closed = with_lines_at(text, at, [`}`] + group)
   (marks, rest) = split_marks(closed)
@@ -90,7 +90,7 @@ fn end_of_input(text: Str) -> Int {
   offset_of(text, found, at)
 }
 
-// Returns the offset of the comment, if the text's last token is an entry and a comment touches it.
+// Returns the offset of any comment that touches the last entry of a list or an open group.
 fn comment_on_last_entry(text: Str) -> Int? {
   found = tokens("", text)
   last = try found.last()

@@ -146,6 +146,7 @@ pub fn parse_exceptions(file: Str, text: Str) -> List<Word> {
   parse(file, text, :word).words
 }
 
+// Unlike the typesetter's files, a word list may have nothing but comments after \endinput.
 pub fn parse_word_list(file: Str, text: Str) -> List<Word> {
   claim if succeeds { result.all(is_word_as_written) }
 
@@ -158,8 +159,8 @@ pub fn parse_word_list(file: Str, text: Str) -> List<Word> {
 
   claim tokens(file, with_line_feeds(text)) called
 
-  plain = with_line_feeds(text)
-  found = tokens(file, plain)
+  lf_text = with_line_feeds(text)
+  found = tokens(file, lf_text)
   contents = parse_tokens(found, :word)
   if end_index(found) is some(end) and found.get(end + 1) is some(token) {
     fail token.error(`a word list can't go on after \endinput`)

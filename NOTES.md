@@ -1,10 +1,9 @@
 # Notes
 
 ## Open questions about the spec
-- What should `--add-exceptions` do for a word whose listings disagree, as `re-cord` and `rec-ord`
-  do? The ticket gives the first with a mistake beyond repair an exception, but that can spoil a gap
-  that's correct in another listing, against rule 11. The rule is kept: such a listing is passed
-  over, and the word gets no exception unless a later listing's spoils nothing.
+- Does a `%` touch a pattern if only a no-break space, or another space beyond ASCII, comes between?
+  We read those as whitespace, so it doesn't, and that comment stays as it is. TeX doesn't, so it
+  would misread that pattern already, and join the first repair to it, against rule 16.
 
 ## Rules that must always hold
 1. At each gap the highest matching digit wins, and only an odd one allows a break.
@@ -101,8 +100,7 @@
   go before `\endinput`, or else at the end of the file, and there they're between the lines
   `\patterns{` and `}` if the file has a `\hyphenation` group.
 - If a `%` touches a pattern, and the next entry in FILE is a new pattern of the same group or plain
-  list, one space goes before that `%`, even if more comments come between. Any whitespace keeps a
-  `%` from touching, even a no-break space.
+  list, one space goes before that `%`, even if more comments come between.
 - Any new exceptions then go in one new `\hyphenation` group, just before `\endinput`, or else at the
   end of the file. `\hyphenation{`, each exception and `}` have a line each. If the pattern file has
   no group, FILE then begins with the line `\patterns{`, after any byte-order marks, and has the line

@@ -204,6 +204,8 @@ src/repairs.stet. They take Stet's Unicode tables as given.
 - FILE's text: that it keeps the original's, and that each repair in it is read back as the pattern
   or exception that the proofs are about. test/large_repair.py and test/large_exceptions.py audit
   repaired files with 500,000 words.
+- That a typesetter reads each repair in FILE, and all that it read before. Generated files are read
+  by a model of groff and TeX, and test/groff.sh tries the real groff. No test runs TeX itself.
 - That FILE gets the name given, and is whole or absent after a full disk, a kill or a power loss,
   and that only one of two runs at once can save it.
 

@@ -1,10 +1,5 @@
 # Notes
 
-## Open questions about the spec
-- Does a `%` touch a pattern if only a no-break space, or another space beyond ASCII, comes between?
-  We read those as whitespace, so it doesn't, and that comment stays as it is. TeX doesn't, so it
-  would misread that pattern already, and join the first repair to it, against rule 16.
-
 ## Rules that must always hold
 1. At each gap the highest matching digit wins, and only an odd one allows a break.
 2. Every wrong or missed break is reported once, and no correct one is.
@@ -30,6 +25,9 @@
 14. `--add-exceptions` never changes which patterns are added.
 15. Unless the pattern file has both a group and a pattern outside any group, FILE never has both.
 16. FILE keeps all of the pattern file's text in order, and TeX would join no new pattern to another.
+    The limit is that a `%` after a no-break space, or another space beyond ASCII, doesn't touch the
+    pattern before it, so that comment stays as it is. TeX would misread that pattern already, and
+    would join the first new one to it.
 
 ## Other rules
 - Case is ignored a character at a time, and nothing is composed or decomposed, before or after. So

@@ -20,13 +20,14 @@ test "correct patterns get just the summary, and exit with 0" with scenarios {
 }
 
 test "mistakes are blamed, the worst pattern comes first, and the exit code is 1" with scenarios {
+  first = each("ta-ble", "Ta-ble")
   stdout = """
     Wrong breaks (2)
-      w:1: Ta-ble  at tab|le, 1 from b1l (p:2), 1le (p:3)
+      w:1: {first}  at tab|le, 1 from b1l (p:2), 1le (p:3)
       w:2: ap-ple  at app|le, 1 from 1le (p:3)
 
     Missed breaks (2)
-      w:1: Ta-ble  at ta|ble, 2 from a2b (p:1)
+      w:1: {first}  at ta|ble, 2 from a2b (p:1)
       w:2: ap-ple  at ap|ple, no pattern has a digit there
 
     Patterns responsible (3)
@@ -37,10 +38,13 @@ test "mistakes are blamed, the worst pattern comes first, and the exit code is 1
     Redundant patterns (1)
       p:2: b1l  always overruled or tied, as at tab|le by 1 from 1le (p:3)
 
-    0 of 2 words hyphenated correctly, with 3 patterns and 0 exceptions.
+    Untested patterns (1)
+      p:4: 1ta  matches, but has no digit where a listed word could break
+
+    0 of 2 words hyphenated correctly, with 4 patterns and 0 exceptions.
 
     """
-  with_files("a2b\nb1l\n1le", "Ta-ble\nap-ple", () => {
+  with_files("a2b\nb1l\n1le\n1ta\n", "{first}\nap-ple\n", () => {
     expect run_command("p w") == CommandResult { exit_code: 1, stdout }
   })
 }
@@ -68,6 +72,25 @@ test "needless exceptions are listed with their reasons, and aren't mistakes" wi
     """
   with_files("a1b", "ta-ble", () => {
     write_file("e", "tab-le\nta-ble\ncrab")
+    expect run_command("p w e") == CommandResult { stdout }
+  })
+}
+
+test "each of the three reasons for a needless exception has its own words" with scenarios {
+  stdout = """
+    Needless exceptions (3)
+      e:1: tab-le  replaced by ta-ble (e:2)
+      e:2: ta-ble  the patterns give the same breaks
+      e:3: pro-ject  the patterns give the same breaks; move it to the word list
+
+    Untested patterns (1)
+      p:2: o1j  matches no listed word
+
+    1 of 1 word hyphenated correctly, with 2 patterns and 4 exceptions.
+
+    """
+  with_files("a1b\no1j\n", "ta-ble\n", () => {
+    write_file("e", "tab-le\nta-ble\npro-ject\npa-per\n")
     expect run_command("p w e") == CommandResult { stdout }
   })
 }
@@ -136,6 +159,19 @@ test "each margin hides the gaps at its own end" with scenarios {
     expect run_command("p w --right-min 2").exit_code == 1
     expect run_command("p w --right-min 9223372036854775807").exit_code == 0
     expect run_command("p w --left-min 0").exit_code == 2
+  })
+}
+
+test "margins that leave no gap make every word correct" with scenarios {
+  stdout = """
+    Untested patterns (1)
+      p:1: b1l  matches, but has no digit where a listed word could break
+
+    1 of 1 word hyphenated correctly, with 1 pattern and 0 exceptions.
+
+    """
+  with_files("b1l\n", "ta-ble\n", () => {
+    expect run_command("p w --left-min 23") == CommandResult { stdout }
   })
 }
 
@@ -332,6 +368,32 @@ test "a pattern applies though a joined file's byte-order mark comes before it" 
     run = run_command("p w")
     expect run.exit_code == 1
     expect run.stdout.contains("w:1: ta-ble  at ta|ble, 2 from a2b (p:2)\n")
+  })
+}
+
+test "findings have the right lines, whatever ends them and with byte-order marks" with scenarios {
+  stdout = """
+    Wrong breaks (1)
+      w:3: ta-ble  at tab|le, 1 from b1l (p:2)
+
+    Patterns responsible (1)
+      p:2: b1l  1 wrong, 0 missed
+
+    Untested patterns (1)
+      p:5: z1z  matches no listed word
+
+    1 of 2 words hyphenated correctly, with 3 patterns and 0 exceptions.
+
+    """
+  patterns = "\u{feff}% first\rb1l\r\n\u{feff}a1b % joined\n\nz1z"
+  with_files(patterns, "pub-lic\r\n% note\rta-ble\r\n", () => {
+    expect run_command("p w") == CommandResult { exit_code: 1, stdout }
+  })
+}
+
+test "a group that's cut short is refused at the line where it began" with scenarios {
+  with_files("% cut short\n\\patterns\{\na1b\n", "ta-ble\n", () => {
+    expect run_command("p w") == refusal(`p:2: \patterns: its closing brace is missing`)
   })
 }
 
@@ -535,7 +597,8 @@ test "bad input writes nothing, and is reported before a file that exists" with 
 }
 
 test "a file that can't be written is named, with no report and exit code 3" with scenarios {
-  with_files("", "a-b", () => {
+  (patterns, words) = each(("", "a-b"), ("b1l\n", "ta-ble\n"))
+  with_files(patterns, words, () => {
     stderr = "hyphaudit: missing/new.txt: couldn't be written: no such file or folder\n"
     expect run_command("p w --repair missing/new.txt") == CommandResult { exit_code: 3, stderr }
   })
@@ -723,6 +786,44 @@ test "an exception in the pattern file, or a listing that would be spoiled, prev
     run = run_command("p w --repair new --add-exceptions")
     expect run.stdout.contains("Beyond repair (2)") and run == run_command("p w --repair plain")
     expect read_file("new") == patterns
+  })
+}
+
+test "of two listings that disagree, the one that spoils nothing becomes the exception"
+    with scenarios {
+  stdout = """
+    Wrong breaks (2)
+      w:1: ta-ble  at tab|le, 9 from b9l (p:1)
+      w:2: table  at tab|le, 9 from b9l (p:1)
+
+    Missed breaks (1)
+      w:1: ta-ble  at ta|ble, no pattern has a digit there
+
+    Patterns responsible (1)
+      p:1: b9l  2 wrong, 0 missed
+
+    Repairs (1)
+      table  as an exception (w:2)
+
+    Beyond repair (1)
+      w:1: ta-ble  at ta|ble
+
+    0 of 2 words hyphenated correctly, with 1 pattern and 0 exceptions.
+    With 1 repair: 1 of 2 words.
+
+    """
+  second = """
+    Missed breaks (1)
+      w:1: ta-ble  at ta|ble, from the exception table (new:5)
+
+    1 of 2 words hyphenated correctly, with 1 pattern and 1 exception.
+
+    """
+  with_files("b9l\n", "ta-ble\ntable\n", () => {
+    expect run_command("p w --repair new --add-exceptions")
+      == CommandResult { exit_code: 1, stdout }
+    expect read_file("new") == "\\patterns\{\nb9l\n}\n\\hyphenation\{\ntable\n}\n"
+    expect run_command("new w") == CommandResult { exit_code: 1, stdout: second }
   })
 }
 

@@ -31,17 +31,19 @@ proof fn entries_are_words(found: [Token]) {
   if not found.is_empty() { entries_are_words(found[..found.size - 1]) }
 }
 
-spec fn Token.is_source_of(self, text: Str, place: Place) -> Bool {
-  text == @text and place.file == @file and place.line == @line
+spec fn Token.is_source_of(self, file: Str, text: Str, place: Place) -> Bool {
+  text == @text and place.file == file and place.line == @line
 }
 
-spec fn are_read_from(words: [Word], found: [Token]) -> Bool {
+spec fn are_read_from(words: [Word], file: Str, found: [Token]) -> Bool {
   words.size == found.size
-    and every at, word in words { found[at].is_source_of(word.text, word.place) }
+    and every at, word in words { found[at].is_source_of(file, word.text, word.place) }
 }
 
-spec fn Contents.has_just(self, patterns: [Token], words: [Token]) -> Bool {
+spec fn Contents.has_just(self, file: Str, patterns: [Token], words: [Token]) -> Bool {
   @patterns.size == patterns.size
-    and every at, pattern in @patterns { patterns[at].is_source_of(pattern.text, pattern.place) }
-    and are_read_from(@words, words)
+    and every at, pattern in @patterns {
+      patterns[at].is_source_of(file, pattern.text, pattern.place)
+    }
+    and are_read_from(@words, file, words)
 }

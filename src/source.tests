@@ -28,6 +28,18 @@ test "each entry is read once, in order and with its line, however the file is l
   expect parse_patterns("p", text).words.map(word => "{word.text} {word.place}") == words
 }
 
+test "each token knows where it begins, however the file is laid out" (
+  runs: List<(Run, List<Separator>)>,
+  is_ended: Bool,
+) {
+  text = lay_out(runs, is_ended).text
+  var previous_end = 0
+  for token in tokens(text) {
+    expect token.offset >= previous_end and text[token.offset..].starts_with(token.text)
+    previous_end = token.offset + token.text.size
+  }
+}
+
 test "a TeX file may hold both patterns and exceptions" {
   contents = parse_patterns("p", `\patterns{a1b é2}\hyphenation {ta-ble}\endinput 123`)
   expect contents.patterns.map(pattern => pattern.text) == ["a1b", "é2"]
@@ -222,7 +234,7 @@ test "added patterns are read in order, and nothing else changes, however the fi
   expect texts[first + 1] == "z2"
   expect texts[..first] + texts[first + 2..] == before.patterns.map(pattern => pattern.text)
 
-  lines = with_line_feeds(longer).lines().map(line => line.trim())
+  lines = longer.split_in(line_ends).map(line => line.trim())
   expect lines.has("q1") and lines.has("z2")
   if has_patterns { expect tail.trim().starts_with(`}`) }
 }

@@ -19,6 +19,8 @@ type Token { text: Str, line: Size, offset: Size }
 // A group keeps the command that began it, to point at if the group is left unfinished.
 type Group = outside | opening(Kind, Token) | inside(Kind, Token)
 
+fn Token.end(self) -> Size { @offset + @text.size }
+
 fn Token.place(self, file: Str) -> Place { Place { file, line: @line } }
 
 fn Token.error(self, file: Str, reason: Str) -> SyntaxError {

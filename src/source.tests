@@ -36,7 +36,7 @@ test "each token knows where it begins, however the file is laid out" (
   var previous_end = 0
   for token in tokens(text) {
     expect token.offset >= previous_end and text[token.offset..].starts_with(token.text)
-    previous_end = token.offset + token.text.size
+    previous_end = token.end()
   }
 }
 

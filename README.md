@@ -182,7 +182,7 @@ The other exit codes, for a run that finishes:
 - No audit exits with 0 unless it had at least one word, and a list is called empty only if no word
   was read from it.
 
-src/notation.stet, src/meaning.stet, src/safety.stet, src/outcome.stet and src/finished.stet define
+src/notation.stet, src/meaning.stet, src/safety.stet, src/outcome.stet and src/exception_outcome.stet define
 these terms, and the claims begin in src/main.stet, src/source.stet, src/audit.stet and
 src/repairs.stet. They take Stet's Unicode tables as given.
 

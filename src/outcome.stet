@@ -17,7 +17,12 @@ pub spec fn fixes(repair: Pattern, word: Word, mistake: Mistake) -> Bool {
 }
 
 // What's left is just those of the word's mistakes that no repair fixes.
-pub spec fn are_unfixed(left: [Mistake], found: [Mistake], word: Word, repairs: [Pattern]) -> Bool {
+pub spec fn are_unfixed_by_patterns(
+  left: [Mistake],
+  found: [Mistake],
+  word: Word,
+  repairs: [Pattern],
+) -> Bool {
   every mistake: Mistake {
     left.has(mistake)
       == (found.has(mistake) and not repairs.any(repair => fixes(repair, word, mistake)))
@@ -145,7 +150,7 @@ pub spec fn is_settled(
     and every repair in repairs { safety.is_safe(repair, inputs) }
     and every repair in repairs { has_own_mistake(repair, repairs, inputs.words, by_word) }
     and every index, word in inputs.words {
-      are_unfixed(left[index], by_word[index], word, repairs)
+      are_unfixed_by_patterns(left[index], by_word[index], word, repairs)
     }
 }
 
@@ -176,11 +181,11 @@ pub proof fn left_if_settled(
   prove every index, word in inputs.words {
     leaves_just(mended, inputs.exceptions.words, inputs, word, left[index])
   } by {
-    leaves_the_unfixed(inputs, repairs, mended, word, by_word[index], left[index])
+    patterns_leave_the_unfixed(inputs, repairs, mended, word, by_word[index], left[index])
   }
 }
 
-proof fn leaves_the_unfixed(
+proof fn patterns_leave_the_unfixed(
   inputs: Inputs,
   repairs: [Pattern],
   mended: [Pattern],
@@ -189,7 +194,7 @@ proof fn leaves_the_unfixed(
   left: [Mistake],
 ) {
   require adds_all(mended, inputs.matcher.patterns, repairs)
-  require are_found(found, inputs, word), are_unfixed(left, found, word, repairs)
+  require are_found(found, inputs, word), are_unfixed_by_patterns(left, found, word, repairs)
   require every repair in repairs {
     safety.is_safe_in(repair, inputs.matcher.patterns, word, inputs.margins)
   }

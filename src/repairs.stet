@@ -1,15 +1,15 @@
 // Settles which of the chosen repairs are needed, and which mistakes they leave.
 import ./audit { Findings, Inputs }
 import ./candidates { fragment_of }
-import ./choice { Repair, patterns_of }
 import ./entries { Pattern, Word }
+import ./exception_choice { choose_exceptions, unfixed_by_exceptions }
+import ./exception_outcome
 import ./exceptions { Exceptions }
-import ./finished
-import ./finishing
 import ./matcher { Matcher }
 import ./meaning
 import ./mistakes { Mistake }
 import ./outcome { fixes }
+import ./pattern_choice { Repair, choose_patterns, patterns_of }
 import ./pruning
 import ./safety
 import ./ties { Tie }
@@ -52,25 +52,27 @@ pub fn plan(inputs: Inputs, findings: Findings, adds_exceptions: Bool) -> Plan {
 
   // A word is then left with a mistake only if it had an exception, or its listings disagree.
   claim every index, word in inputs.words {
-    if adds_exceptions and finished.is_open_and_agreed(word, inputs) {
+    if adds_exceptions and exception_outcome.is_open_and_agreed(word, inputs) {
       result.beyond_repair[index].is_empty()
     }
   }
 
   // TeX would accept them.
-  claim choice.are_new(result.repairs, inputs.matcher.patterns)
+  claim pattern_choice.are_new(result.repairs, inputs.matcher.patterns)
 
-  chosen = choice.choose(inputs, findings)
+  chosen = choose_patterns(inputs, findings)
   repairs = most_fixes_first(needed(chosen, inputs.words, findings.mistakes))
-  left = unfixed(Matcher(patterns_of(repairs)), inputs.words, findings.mistakes)
-  exceptions = if adds_exceptions { finishing.choose(inputs, left) } else { [] }
+  left = unfixed_by_patterns(Matcher(patterns_of(repairs)), inputs.words, findings.mistakes)
+  exceptions = if adds_exceptions { choose_exceptions(inputs, left) } else { [] }
   spec unfinished = left
-  beyond_repair = finishing.unfixed(Exceptions(exceptions), inputs.words, left)
+  beyond_repair = unfixed_by_exceptions(Exceptions(exceptions), inputs.words, left)
 
   spec patterns = patterns_of(repairs)
-  proof finished.safe_if_allowed(inputs, findings.mistakes, patterns, unfinished, exceptions)
+  proof exception_outcome.safe_if_allowed(
+    inputs, findings.mistakes, patterns, unfinished, exceptions,
+  )
   proof safety.harmless_if_safe(patterns, exceptions, inputs, findings)
-  proof finished.promised_if_finished(
+  proof exception_outcome.promised_if_finished(
     inputs, findings.mistakes, patterns, unfinished, exceptions, beyond_repair,
   )
   Plan { repairs, exceptions, beyond_repair }
@@ -158,12 +160,16 @@ fn ties_of(repairs: Matcher, words: [Word], by_word: [List<Mistake>]) -> List<Ti
   found
 }
 
-fn unfixed(repairs: Matcher, words: [Word], by_word: [List<Mistake>]) -> List<List<Mistake>> {
+fn unfixed_by_patterns(
+  repairs: Matcher,
+  words: [Word],
+  by_word: [List<Mistake>],
+) -> List<List<Mistake>> {
   require by_word.size == words.size
 
   claim result.size == words.size
   claim every index, word in words {
-    outcome.are_unfixed(result[index], by_word[index], word, repairs.patterns)
+    outcome.are_unfixed_by_patterns(result[index], by_word[index], word, repairs.patterns)
   }
 
   List.filled_by(words.size, index => {

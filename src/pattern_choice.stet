@@ -86,7 +86,7 @@ fn best_option(options: [Candidate], safe: Pool, taken: Set<Fragment>) -> (Candi
 }
 
 // Returns the repairs in the order chosen. Later ones may leave an earlier one with nothing to do.
-pub fn choose(inputs: Inputs, findings: Findings) -> List<Repair> {
+pub fn choose_patterns(inputs: Inputs, findings: Findings) -> List<Repair> {
   proved require pruning.has_right_needs(inputs, findings)
 
   claim every repair in result { safety.is_safe(repair.pattern, inputs) }

@@ -43,7 +43,7 @@ pub spec fn overlook_none(added: [Word], inputs: Inputs, left: [List<Mistake>]) 
 
 // Returns the listings that become exceptions, in the list's order. `left` has the mistakes that
 // the new patterns leave in each listing.
-pub fn choose(inputs: Inputs, left: [List<Mistake>]) -> List<Word> {
+pub fn choose_exceptions(inputs: Inputs, left: [List<Mistake>]) -> List<Word> {
   require left.size == inputs.words.size
 
   claim are_allowed(result, inputs, left)
@@ -101,7 +101,12 @@ fn common_faults(words: [Word], left: [List<Mistake>]) -> Map<List<Char>, List<S
 }
 
 // What's left is just those of the word's mistakes that its new exception, if any, doesn't fix.
-pub spec fn are_unfixed(left: [Mistake], found: [Mistake], word: Word, added: [Word]) -> Bool {
+pub spec fn are_unfixed_by_exceptions(
+  left: [Mistake],
+  found: [Mistake],
+  word: Word,
+  added: [Word],
+) -> Bool {
   every mistake: Mistake {
     left.has(mistake)
       == (found.has(mistake)
@@ -111,7 +116,7 @@ pub spec fn are_unfixed(left: [Mistake], found: [Mistake], word: Word, added: [W
 }
 
 // Returns the mistakes that the chosen exceptions leave. They make no new ones.
-pub fn unfixed(
+pub fn unfixed_by_exceptions(
   added: Exceptions,
   words: [Word],
   take left: List<List<Mistake>>,
@@ -120,7 +125,7 @@ pub fn unfixed(
 
   claim result.size == words.size
   claim every index, word in words {
-    are_unfixed(result[index], (old left)[index], word, added.words)
+    are_unfixed_by_exceptions(result[index], (old left)[index], word, added.words)
   }
 
   for index, word in words {

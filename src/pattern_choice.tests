@@ -4,7 +4,7 @@ import ./samples { Sample, inputs_of }
 
 fn choose_for(language: Language, words: [Text]) -> List<Repair> {
   inputs = inputs_of(language, words)
-  choose(inputs, audit.run(inputs))
+  choose_patterns(inputs, audit.run(inputs))
 }
 
 fn chosen(patterns: Str, words: Str, exceptions: Str = "") -> List<Text> {

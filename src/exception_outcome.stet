@@ -1,8 +1,8 @@
 // Why the new exceptions are safe and needed, and what they leave. None of this is ever run.
 import ./audit { Inputs }
 import ./entries { Pattern, Word }
+import ./exception_choice { are_allowed, are_unfixed_by_exceptions, overlook_none }
 import ./exceptions { patterns_suffice }
-import ./finishing { are_allowed }
 import ./meaning { allows_break, exception_for }
 import ./mistakes { Mistake }
 import ./outcome { adds_all, are_left, inserts_all, is_settled, leaves_just }
@@ -67,7 +67,7 @@ pub spec fn is_finished(
     and left.size == inputs.words.size
     and beyond_repair.size == inputs.words.size
     and every index, word in inputs.words {
-      finishing.are_unfixed(beyond_repair[index], left[index], word, added)
+      are_unfixed_by_exceptions(beyond_repair[index], left[index], word, added)
     }
 }
 
@@ -84,7 +84,7 @@ pub proof fn promised_if_finished(
 
   claim outcome.is_as_promised(inputs, repairs, added, beyond_repair)
   claim every index, word in inputs.words {
-    if finishing.overlook_none(added, inputs, left) and is_open_and_agreed(word, inputs) {
+    if overlook_none(added, inputs, left) and is_open_and_agreed(word, inputs) {
       beyond_repair[index].is_empty()
     }
   } by {
@@ -143,11 +143,19 @@ proof fn after_inserting(
   prove every index, word in inputs.words {
     leaves_just(mended, overrides, inputs, word, beyond_repair[index])
   } by {
-    leaves_the_unfixed(inputs, mended, added, overrides, word, left[index], beyond_repair[index])
+    exceptions_leave_the_unfixed(
+      inputs,
+      mended,
+      added,
+      overrides,
+      word,
+      left[index],
+      beyond_repair[index],
+    )
   }
 }
 
-proof fn leaves_the_unfixed(
+proof fn exceptions_leave_the_unfixed(
   inputs: Inputs,
   mended: [Pattern],
   added: [Word],
@@ -160,7 +168,7 @@ proof fn leaves_the_unfixed(
   require inserts_all(overrides, inputs.exceptions.words, added),
     added.all_distinct(each => each.letters)
   require every exception in added { is_safe_exception(exception, mended, inputs) }
-  require finishing.are_unfixed(left, found, word, added)
+  require are_unfixed_by_exceptions(left, found, word, added)
 
   claim leaves_just(mended, overrides, inputs, word, left)
 
@@ -177,7 +185,7 @@ proof fn agreed_word_is_finished(
 ) {
   require are_left(left, mended, inputs), is_finished(inputs, left, added, beyond_repair)
   require index < inputs.words.size, is_open_and_agreed(inputs.words[index], inputs)
-  require finishing.overlook_none(added, inputs, left)
+  require overlook_none(added, inputs, left)
 
   claim beyond_repair[index].is_empty()
 }

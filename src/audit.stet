@@ -114,7 +114,7 @@ pub fn run(inputs: Inputs) -> Findings {
   claim pruning.has_right_needs(inputs, result)
 
   // Acting on the findings changes the breaks of no listed or excepted word.
-  claim pruning.is_safe(inputs, result)
+  claim pruning.changes_no_break(inputs, result)
   claim pruning.protects_all(inputs, result)
 
   Inputs { matcher, exceptions, words, margins, .. } = inputs
@@ -135,7 +135,7 @@ pub fn run(inputs: Inputs) -> Findings {
     is_redundant: redundant,
   }
 
-  proof pruning.safe_if_protected(inputs, findings)
+  proof pruning.unchanged_if_protected(inputs, findings)
   findings
 }
 

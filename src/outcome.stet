@@ -147,7 +147,7 @@ pub spec fn is_settled(
 ) -> Bool {
   are_all_found(by_word, inputs)
     and left.size == by_word.size
-    and every repair in repairs { safety.is_safe(repair, inputs) }
+    and every repair in repairs { safety.is_safe_pattern(repair, inputs) }
     and every repair in repairs { has_own_mistake(repair, repairs, inputs.words, by_word) }
     and every index, word in inputs.words {
       are_unfixed_by_patterns(left[index], by_word[index], word, repairs)

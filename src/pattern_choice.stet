@@ -89,14 +89,14 @@ fn best_option(options: [Candidate], safe: Pool, taken: Set<Fragment>) -> (Candi
 pub fn choose_patterns(inputs: Inputs, findings: Findings) -> List<Repair> {
   proved require pruning.has_right_needs(inputs, findings)
 
-  claim every repair in result { safety.is_safe(repair.pattern, inputs) }
+  claim every repair in result { safety.is_safe_pattern(repair.pattern, inputs) }
   claim are_new(result, inputs.matcher.patterns)
 
   safe = safe_candidates(inputs, findings)
   var taken = Set.of(inputs.matcher.patterns.map(fragment_of))
   var chosen = Map<Fragment, Marks>(), repairs = List<Repair>()
   for index, word in inputs.words {
-    invariant every repair in repairs { safety.is_safe(repair.pattern, inputs) }
+    invariant every repair in repairs { safety.is_safe_pattern(repair.pattern, inputs) }
     invariant every repair in repairs { taken.has(fragment_of(repair.pattern)) }
     invariant every pattern in inputs.matcher.patterns { taken.has(fragment_of(pattern)) }
 
@@ -109,7 +109,7 @@ pub fn choose_patterns(inputs: Inputs, findings: Findings) -> List<Repair> {
       pattern = best.pattern(word.place)
 
       // It comes from the pool, which every trusted word has been over.
-      prove safety.is_safe(pattern, inputs)
+      prove safety.is_safe_pattern(pattern, inputs)
       repairs.push(Repair { pattern, kind: mistake.kind, fix_count, word: index, gap: mistake.gap })
     }
   }

@@ -9,7 +9,7 @@ import ./redundancy { keeps_winner, keeps_winners }
 pub data Kept { patterns: List<Pattern>, exceptions: List<Word> }
 
 // However the findings are acted on, every listed or excepted word keeps its breaks.
-pub spec fn is_safe(inputs: Inputs, findings: Findings) -> Bool {
+pub spec fn changes_no_break(inputs: Inputs, findings: Findings) -> Bool {
   every kept: Kept {
     every word in inputs.words + inputs.exceptions.words {
       if kept.follows(inputs, findings) { kept.breaks_alike(inputs, word) }
@@ -90,10 +90,10 @@ pub spec fn has_right_needs(inputs: Inputs, findings: Findings) -> Bool {
   }
 }
 
-pub proof fn safe_if_protected(inputs: Inputs, findings: Findings) {
+pub proof fn unchanged_if_protected(inputs: Inputs, findings: Findings) {
   require has_right_needs(inputs, findings), protects_all(inputs, findings)
 
-  claim is_safe(inputs, findings)
+  claim changes_no_break(inputs, findings)
 
   prove every kept: Kept {
     every word in inputs.words + inputs.exceptions.words {

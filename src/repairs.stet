@@ -31,7 +31,7 @@ pub fn plan(inputs: Inputs, findings: Findings, adds_exceptions: Bool) -> Plan {
   proved require can_rely_on(findings, inputs)
 
   // No repair turns a correct gap of a trusted word into a mistake, even after pruning.
-  claim every repair in result.repairs { safety.is_safe(repair.pattern, inputs) }
+  claim every repair in result.repairs { safety.is_safe_pattern(repair.pattern, inputs) }
   claim safety.spoil_nothing(patterns_of(result.repairs), result.exceptions, inputs, findings)
 
   // With all the repairs, just the mistakes beyond repair are left, each new pattern wins a

@@ -26,7 +26,8 @@ pub spec fn is_safe_in(repair: Pattern, patterns: [Pattern], word: Word, margins
   }
 }
 
-pub spec fn is_safe(repair: Pattern, inputs: Inputs) -> Bool {
+// The new pattern is safe in every trusted word.
+pub spec fn is_safe_pattern(repair: Pattern, inputs: Inputs) -> Bool {
   every word: Word {
     if is_trusted(inputs, word) {
       is_safe_in(repair, inputs.matcher.patterns, word, inputs.margins)
@@ -105,7 +106,7 @@ pub proof fn harmless_if_safe(
   findings: Findings,
 ) {
   require pruning.has_right_needs(inputs, findings), pruning.protects_all(inputs, findings)
-  require every repair in repairs { is_safe(repair, inputs) }
+  require every repair in repairs { is_safe_pattern(repair, inputs) }
   require every exception in added {
     is_safe_exception(exception, inputs.matcher.patterns, inputs)
   }

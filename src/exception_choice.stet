@@ -28,16 +28,18 @@ pub spec fn qualifies(inputs: Inputs, left: [List<Mistake>], index: Int) -> Bool
 }
 
 // Each is a listing that qualifies, and no word has two.
-pub spec fn are_allowed(added: [Word], inputs: Inputs, left: [List<Mistake>]) -> Bool {
-  added.all_distinct(word => word.letters) and every exception in added {
+pub spec fn are_allowed(new_exceptions: [Word], inputs: Inputs, left: [List<Mistake>]) -> Bool {
+  new_exceptions.all_distinct(word => word.letters) and every exception in new_exceptions {
     any index, word in inputs.words { word == exception and qualifies(inputs, left, index) }
   }
 }
 
 // Each listing that qualifies is there, or another of its word is.
-pub spec fn overlook_none(added: [Word], inputs: Inputs, left: [List<Mistake>]) -> Bool {
+pub spec fn overlook_none(new_exceptions: [Word], inputs: Inputs, left: [List<Mistake>]) -> Bool {
   every index, word in inputs.words {
-    if qualifies(inputs, left, index) { added.any(exception => exception.letters == word.letters) }
+    if qualifies(inputs, left, index) {
+      new_exceptions.any(exception => exception.letters == word.letters)
+    }
   }
 }
 
@@ -105,19 +107,19 @@ pub spec fn are_unfixed_by_exceptions(
   left: [Mistake],
   found: [Mistake],
   word: Word,
-  added: [Word],
+  new_exceptions: [Word],
 ) -> Bool {
   every mistake: Mistake {
     left.has(mistake)
       == (found.has(mistake)
-        and not (exception_for(added, word.letters) is some(id)
-          and added[id].breaks.has(mistake.gap) == word.breaks.has(mistake.gap)))
+        and not (exception_for(new_exceptions, word.letters) is some(id)
+          and new_exceptions[id].breaks.has(mistake.gap) == word.breaks.has(mistake.gap)))
   }
 }
 
 // Returns the mistakes that the chosen exceptions leave. They make no new ones.
 pub fn unfixed_by_exceptions(
-  added: Exceptions,
+  new_exceptions: Exceptions,
   words: [Word],
   take left: List<List<Mistake>>,
 ) -> List<List<Mistake>> {
@@ -125,12 +127,12 @@ pub fn unfixed_by_exceptions(
 
   claim result.size == words.size
   claim every index, word in words {
-    are_unfixed_by_exceptions(result[index], (old left)[index], word, added.words)
+    are_unfixed_by_exceptions(result[index], (old left)[index], word, new_exceptions.words)
   }
 
   for index, word in words {
-    id = added.find(word.letters) else continue
-    breaks = added.words[id].breaks
+    id = new_exceptions.find(word.letters) else continue
+    breaks = new_exceptions.words[id].breaks
     left[index].retain(mistake => breaks.has(mistake.gap) != word.breaks.has(mistake.gap))
   }
 

@@ -20,30 +20,38 @@ pub spec fn is_open_and_agreed(word: Word, inputs: Inputs) -> Bool {
 }
 
 // Each exception differs from the mended patterns, but only where they're wrong in every listing.
-proof fn only_correct(inputs: Inputs, mended: [Pattern], left: [List<Mistake>], added: [Word]) {
-  require are_left(left, mended, inputs), are_allowed(added, inputs, left)
+proof fn only_correct(
+  inputs: Inputs,
+  mended: [Pattern],
+  left: [List<Mistake>],
+  new_exceptions: [Word],
+) {
+  require are_left(left, mended, inputs), are_allowed(new_exceptions, inputs, left)
 
-  claim every exception in added { not patterns_suffice(mended, inputs.margins, exception) }
-  claim every exception in added { is_safe_exception(exception, mended, inputs) }
+  claim every exception in new_exceptions {
+    not patterns_suffice(mended, inputs.margins, exception)
+  }
+
+  claim every exception in new_exceptions { is_safe_exception(exception, mended, inputs) }
 }
 
 // What's correct with the original patterns is correct with the mended ones, so it's kept too.
 pub proof fn safe_if_allowed(
   inputs: Inputs,
   by_word: [List<Mistake>],
-  repairs: [Pattern],
+  new_patterns: [Pattern],
   left: [List<Mistake>],
-  added: [Word],
+  new_exceptions: [Word],
 ) {
   spec patterns = inputs.matcher.patterns
 
-  require is_settled(inputs, by_word, repairs, left), are_allowed(added, inputs, left)
+  require is_settled(inputs, by_word, new_patterns, left), are_allowed(new_exceptions, inputs, left)
 
-  claim every exception in added { is_safe_exception(exception, patterns, inputs) }
+  claim every exception in new_exceptions { is_safe_exception(exception, patterns, inputs) }
 
-  mended = patterns + repairs
-  outcome.left_if_settled(inputs, by_word, repairs, left, mended)
-  only_correct(inputs, mended, left, added)
+  mended = patterns + new_patterns
+  outcome.left_if_settled(inputs, by_word, new_patterns, left, mended)
+  only_correct(inputs, mended, left, new_exceptions)
   prove every word in inputs.words {
     every gap in 0..=word.letters.size {
       if inputs.margins.allow(word.letters.size, gap)
@@ -52,7 +60,7 @@ pub proof fn safe_if_allowed(
       }
     }
   } by {
-    safety.gap_after_adding(patterns, repairs, mended, word.letters, gap, word.breaks.has(gap))
+    safety.gap_after_adding(patterns, new_patterns, mended, word.letters, gap, word.breaks.has(gap))
   }
 }
 
@@ -60,40 +68,46 @@ pub proof fn safe_if_allowed(
 pub spec fn is_finished(
   inputs: Inputs,
   left: [List<Mistake>],
-  added: [Word],
+  new_exceptions: [Word],
   beyond_repair: [List<Mistake>],
 ) -> Bool {
-  are_allowed(added, inputs, left)
+  are_allowed(new_exceptions, inputs, left)
     and left.size == inputs.words.size
     and beyond_repair.size == inputs.words.size
     and every index, word in inputs.words {
-      are_unfixed_by_exceptions(beyond_repair[index], left[index], word, added)
+      are_unfixed_by_exceptions(beyond_repair[index], left[index], word, new_exceptions)
     }
 }
 
 pub proof fn promised_if_finished(
   inputs: Inputs,
   by_word: [List<Mistake>],
-  repairs: [Pattern],
+  new_patterns: [Pattern],
   left: [List<Mistake>],
-  added: [Word],
+  new_exceptions: [Word],
   beyond_repair: [List<Mistake>],
 ) {
-  require is_settled(inputs, by_word, repairs, left),
-    is_finished(inputs, left, added, beyond_repair)
+  require is_settled(inputs, by_word, new_patterns, left),
+    is_finished(inputs, left, new_exceptions, beyond_repair)
 
-  claim outcome.is_as_promised(inputs, repairs, added, beyond_repair)
+  claim outcome.is_as_promised(inputs, new_patterns, new_exceptions, beyond_repair)
   claim every index, word in inputs.words {
-    if overlook_none(added, inputs, left) and is_open_and_agreed(word, inputs) {
+    if overlook_none(new_exceptions, inputs, left) and is_open_and_agreed(word, inputs) {
       beyond_repair[index].is_empty()
     }
   } by {
-    outcome.left_if_settled(inputs, by_word, repairs, left, inputs.matcher.patterns + repairs)
+    outcome.left_if_settled(
+      inputs,
+      by_word,
+      new_patterns,
+      left,
+      inputs.matcher.patterns + new_patterns,
+    )
     agreed_word_is_finished(
       inputs,
-      inputs.matcher.patterns + repairs,
+      inputs.matcher.patterns + new_patterns,
       left,
-      added,
+      new_exceptions,
       beyond_repair,
       index,
     )
@@ -101,22 +115,24 @@ pub proof fn promised_if_finished(
 
   prove every mended: List<Pattern> {
     every overrides: List<Word> {
-      if adds_all(mended, inputs.matcher.patterns, repairs)
-          and inserts_all(overrides, inputs.exceptions.words, added) {
+      if adds_all(mended, inputs.matcher.patterns, new_patterns)
+          and inserts_all(overrides, inputs.exceptions.words, new_exceptions) {
         every index, word in inputs.words {
           leaves_just(mended, overrides, inputs, word, beyond_repair[index])
         }
-          and every repair in repairs {
-            inputs.words.any(word => outcome.wins_outright(repair, mended, word, inputs.margins))
+          and every new_pattern in new_patterns {
+            inputs.words.any(
+              word => outcome.wins_outright(new_pattern, mended, word, inputs.margins)
+            )
           }
-          and every exception in added {
+          and every exception in new_exceptions {
             outcome.is_needed(exception, mended, overrides, inputs.margins)
           }
       }
     }
   } by {
-    outcome.left_if_settled(inputs, by_word, repairs, left, mended)
-    after_inserting(inputs, mended, left, added, beyond_repair, overrides)
+    outcome.left_if_settled(inputs, by_word, new_patterns, left, mended)
+    after_inserting(inputs, mended, left, new_exceptions, beyond_repair, overrides)
   }
 }
 
@@ -124,14 +140,14 @@ proof fn after_inserting(
   inputs: Inputs,
   mended: [Pattern],
   left: [List<Mistake>],
-  added: [Word],
+  new_exceptions: [Word],
   beyond_repair: [List<Mistake>],
   overrides: [Word],
 ) {
-  require are_left(left, mended, inputs), is_finished(inputs, left, added, beyond_repair)
-  require inserts_all(overrides, inputs.exceptions.words, added)
+  require are_left(left, mended, inputs), is_finished(inputs, left, new_exceptions, beyond_repair)
+  require inserts_all(overrides, inputs.exceptions.words, new_exceptions)
 
-  claim every exception in added {
+  claim every exception in new_exceptions {
     outcome.is_needed(exception, mended, overrides, inputs.margins)
   }
 
@@ -139,14 +155,14 @@ proof fn after_inserting(
     leaves_just(mended, overrides, inputs, word, beyond_repair[index])
   }
 
-  only_correct(inputs, mended, left, added)
+  only_correct(inputs, mended, left, new_exceptions)
   prove every index, word in inputs.words {
     leaves_just(mended, overrides, inputs, word, beyond_repair[index])
   } by {
     exceptions_leave_the_unfixed(
       inputs,
       mended,
-      added,
+      new_exceptions,
       overrides,
       word,
       left[index],
@@ -158,34 +174,34 @@ proof fn after_inserting(
 proof fn exceptions_leave_the_unfixed(
   inputs: Inputs,
   mended: [Pattern],
-  added: [Word],
+  new_exceptions: [Word],
   overrides: [Word],
   word: Word,
   found: [Mistake],
   left: [Mistake],
 ) {
   require inputs.words.has(word), leaves_just(mended, inputs.exceptions.words, inputs, word, found)
-  require inserts_all(overrides, inputs.exceptions.words, added),
-    added.all_distinct(each => each.letters)
-  require every exception in added { is_safe_exception(exception, mended, inputs) }
-  require are_unfixed_by_exceptions(left, found, word, added)
+  require inserts_all(overrides, inputs.exceptions.words, new_exceptions),
+    new_exceptions.all_distinct(each => each.letters)
+  require every exception in new_exceptions { is_safe_exception(exception, mended, inputs) }
+  require are_unfixed_by_exceptions(left, found, word, new_exceptions)
 
   claim leaves_just(mended, overrides, inputs, word, left)
 
-  safety.applies_after_inserting(overrides, inputs.exceptions.words, added, word.letters)
+  safety.applies_after_inserting(overrides, inputs.exceptions.words, new_exceptions, word.letters)
 }
 
 proof fn agreed_word_is_finished(
   inputs: Inputs,
   mended: [Pattern],
   left: [List<Mistake>],
-  added: [Word],
+  new_exceptions: [Word],
   beyond_repair: [List<Mistake>],
   index: Size,
 ) {
-  require are_left(left, mended, inputs), is_finished(inputs, left, added, beyond_repair)
+  require are_left(left, mended, inputs), is_finished(inputs, left, new_exceptions, beyond_repair)
   require index < inputs.words.size, is_open_and_agreed(inputs.words[index], inputs)
-  require overlook_none(added, inputs, left)
+  require overlook_none(new_exceptions, inputs, left)
 
   claim beyond_repair[index].is_empty()
 }

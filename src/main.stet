@@ -69,7 +69,7 @@ fn read_inputs(options: Options) -> Inputs {
 }
 
 fn repaired_text(inputs: Inputs, plan: Plan) -> Text {
-  patterns = plan.repairs.map(repair => repair.pattern.text)
+  patterns = plan.patterns.map(choice => choice.pattern.text)
   exceptions = plan.exceptions.map(word => word.text)
   source.with_exceptions(source.with_patterns(inputs.pattern_text, patterns), exceptions)
 }

@@ -622,7 +622,7 @@ test "the whole report with repairs, and the file, are the model's" (sample: Sam
     expect run.stdout.lines().size == expected.size
     for at, line in run.stdout.lines() { expect expected[at].any(choice => choice == line) }
 
-    added = Job { language, words }.repairs().map(repair => repair.text)
+    added = Job { language, words }.new_patterns().map(choice => choice.text)
     expect read_file("new") == (language.patterns + added).map(text => "{text}\n").join("")
   })
 }
@@ -854,9 +854,9 @@ test "the whole report with new exceptions, and the file, are the model's" (samp
     for at, line in run.stdout.lines() { expect expected[at].any(choice => choice == line) }
 
     job = Job { language, words }
-    repairs = job.repairs()
-    added = job.exceptions(repairs).map(index => "{words[index]}\n").join("")
-    patterns = language.patterns + repairs.map(repair => repair.text)
+    choices = job.new_patterns()
+    added = job.new_exceptions(choices).map(index => "{words[index]}\n").join("")
+    patterns = language.patterns + choices.map(choice => choice.text)
     list = patterns.map(text => "{text}\n").join("")
     grouped = "\\patterns\{\n{list}}\n\\hyphenation\{\n{added}}\n"
     expect read_file("new") == if added.is_empty() { list } else { grouped }

@@ -91,7 +91,7 @@ pub fn Job.chosen(self) -> List<Choice> {
 }
 
 // They're in the report's order.
-pub fn Job.repairs(self) -> List<Choice> {
+pub fn Job.new_patterns(self) -> List<Choice> {
   var kept = @chosen()
   for at in reverse 0..kept.size {
     others = kept[..at] + kept[at + 1..]
@@ -101,14 +101,14 @@ pub fn Job.repairs(self) -> List<Choice> {
   kept.sorted_by(choice => -choice.fixes.size)
 }
 
-pub fn Job.beyond_repair(self, repairs: [Choice]) -> List<Slip> {
-  @slips().filter(slip => not repairs.any(repair => repair.fixes.has(slip)))
+pub fn Job.beyond_repair(self, choices: [Choice]) -> List<Slip> {
+  @slips().filter(slip => not choices.any(choice => choice.fixes.has(slip)))
 }
 
-// The positions of the listings that become exceptions, after these repairs. It tries each one on
-// every trusted word.
-pub fn Job.exceptions(self, repairs: [Choice]) -> List<Int> {
-  left = @beyond_repair(repairs)
+// The positions of the listings that become exceptions, after these new patterns. It tries each
+// one on every trusted word.
+pub fn Job.new_exceptions(self, choices: [Choice]) -> List<Int> {
+  left = @beyond_repair(choices)
   trusted = @trusted()
   var chosen = List<Int>(), excepted = @language.exceptions.map(spelling)
   for index, word in @words {
@@ -128,11 +128,11 @@ pub fn spoils(before: Language, after: Language, word: Str) -> Bool {
     .any(gap => had.has(gap) == has_hyphen(word, gap) and has.has(gap) != had.has(gap))
 }
 
-// The mistakes that are left once the repairs, and the listings at these positions, are added.
-pub fn Job.left_after(self, repairs: [Choice], excepted: [Int]) -> List<Slip> {
+// The mistakes that are left once the new patterns and the listings at these positions are added.
+pub fn Job.left_after(self, choices: [Choice], excepted: [Int]) -> List<Slip> {
   language = Language {
     ..@language,
-    patterns: @language.patterns + repairs.map(repair => repair.text),
+    patterns: @language.patterns + choices.map(choice => choice.text),
     exceptions: excepted.map(index => @words[index]) + @language.exceptions,
   }
 

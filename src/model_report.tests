@@ -25,20 +25,20 @@ pub fn Audit.lines(self) -> List<Choices> {
 // The report with --repair, and perhaps --add-exceptions.
 pub fn Audit.lines_with_repairs(self, adds_exceptions: Bool = false) -> List<Choices> {
   job = Job { language: @language, words: @words }
-  repairs = job.repairs()
-  repair_lines = repairs.map(repair => {
-    (index, gap) = (repair.example.word, repair.example.gap)
-    fixes = "{repair.fixes.size} {if has_hyphen(@words[index], gap) { "missed" } else { "wrong" }}"
-    just("  {repair.text}  fixes {fixes}, as at {marked(@words[index], gap)} (w:{index + 1})")
+  choices = job.new_patterns()
+  pattern_lines = choices.map(choice => {
+    (index, gap) = (choice.example.word, choice.example.gap)
+    fixes = "{choice.fixes.size} {if has_hyphen(@words[index], gap) { "missed" } else { "wrong" }}"
+    just("  {choice.text}  fixes {fixes}, as at {marked(@words[index], gap)} (w:{index + 1})")
   })
 
-  excepted = if adds_exceptions { job.exceptions(repairs) } else { [] }
+  excepted = if adds_exceptions { job.new_exceptions(choices) } else { [] }
   exception_lines =
     excepted.map(index => just("  {@words[index]}  as an exception (w:{index + 1})"))
   left = if adds_exceptions {
-    job.left_after(repairs, excepted)
+    job.left_after(choices, excepted)
   } else {
-    job.beyond_repair(repairs)
+    job.beyond_repair(choices)
   }
 
   left_lines = left.map(slip => {
@@ -46,11 +46,11 @@ pub fn Audit.lines_with_repairs(self, adds_exceptions: Bool = false) -> List<Cho
   })
 
   added =
-    counted(repairs.map(repair => repair.text) + excepted.map(index => @words[index]), "repair")
+    counted(choices.map(choice => choice.text) + excepted.map(index => @words[index]), "repair")
   correct = @words.size - Set.of(left.map(slip => slip.word)).size
   usual = @lines()
   usual[..usual.size - 1]
-    + section("Repairs", repair_lines + exception_lines)
+    + section("Repairs", pattern_lines + exception_lines)
     + section("Beyond repair", left_lines)
     + [usual[usual.size - 1], just("With {added}: {correct} of {counted(@words, "word")}.")]
 }

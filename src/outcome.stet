@@ -9,51 +9,59 @@ import ./mistakes { Mistake }
 import ./redundancy { reaches }
 import ./safety { adds_some, inserts_some }
 
-// The repair beats the digit that's blamed for the mistake. If it's safe, that's enough.
-pub spec fn fixes(repair: Pattern, word: Word, mistake: Mistake) -> Bool {
+// The new pattern beats the digit that's blamed for the mistake. If it's safe, that's enough.
+pub spec fn fixes(new_pattern: Pattern, word: Word, mistake: Mistake) -> Bool {
   mistake.cause is :patterns(verdict) and any digit: Digit {
-    digit > verdict.digit and supplies(repair, word.letters, mistake.gap, digit)
+    digit > verdict.digit and supplies(new_pattern, word.letters, mistake.gap, digit)
   }
 }
 
-// What's left is just those of the word's mistakes that no repair fixes.
+// What's left is just those of the word's mistakes that no new pattern fixes.
 pub spec fn are_unfixed_by_patterns(
   left: [Mistake],
   found: [Mistake],
   word: Word,
-  repairs: [Pattern],
+  new_patterns: [Pattern],
 ) -> Bool {
   every mistake: Mistake {
     left.has(mistake)
-      == (found.has(mistake) and not repairs.any(repair => fixes(repair, word, mistake)))
+      == (found.has(mistake)
+        and not new_patterns.any(new_pattern => fixes(new_pattern, word, mistake)))
   }
 }
 
-pub spec fn alone_fixes(repair: Pattern, repairs: [Pattern], word: Word, mistake: Mistake) -> Bool {
-  fixes(repair, word, mistake)
-    and repairs.all(other => other == repair or not fixes(other, word, mistake))
+pub spec fn alone_fixes(
+  new_pattern: Pattern,
+  new_patterns: [Pattern],
+  word: Word,
+  mistake: Mistake,
+) -> Bool {
+  fixes(new_pattern, word, mistake)
+    and new_patterns.all(other => other == new_pattern or not fixes(other, word, mistake))
 }
 
 pub spec fn has_own_mistake(
-  repair: Pattern,
-  repairs: [Pattern],
+  new_pattern: Pattern,
+  new_patterns: [Pattern],
   words: [Word],
   by_word: [List<Mistake>],
 ) -> Bool {
   any index, word in words {
     by_word.get(index) is some(found)
-      and found.any(mistake => alone_fixes(repair, repairs, word, mistake))
+      and found.any(mistake => alone_fixes(new_pattern, new_patterns, word, mistake))
   }
 }
 
-// All the repairs were added to the patterns, in any order.
-pub spec fn adds_all(mended: [Pattern], patterns: [Pattern], repairs: [Pattern]) -> Bool {
-  adds_some(mended, patterns, repairs) and repairs.all(repair => mended.has(repair))
+// All the new patterns were added to the others, in any order.
+pub spec fn adds_all(mended: [Pattern], patterns: [Pattern], new_patterns: [Pattern]) -> Bool {
+  adds_some(mended, patterns, new_patterns)
+    and new_patterns.all(new_pattern => mended.has(new_pattern))
 }
 
 // All the new exceptions were put among the others, anywhere and in any order.
-pub spec fn inserts_all(overrides: [Word], exceptions: [Word], added: [Word]) -> Bool {
-  inserts_some(overrides, exceptions, added) and added.all(word => overrides.has(word))
+pub spec fn inserts_all(overrides: [Word], exceptions: [Word], new_exceptions: [Word]) -> Bool {
+  inserts_some(overrides, exceptions, new_exceptions)
+    and new_exceptions.all(word => overrides.has(word))
 }
 
 // With these patterns and exceptions, the word has mistakes at just the gaps of those that are
@@ -72,17 +80,19 @@ pub spec fn leaves_just(
   }
 }
 
-// At a gap where the word could break, the repair has a digit that no other pattern reaches.
+// At a gap where the word could break, the new pattern has a digit that no other reaches.
 pub spec fn wins_outright(
-  repair: Pattern,
+  new_pattern: Pattern,
   mended: [Pattern],
   word: Word,
   margins: Margins,
 ) -> Bool {
   any gap in 0..=word.letters.size {
     margins.allow(word.letters.size, gap) and any digit: Digit {
-      supplies(repair, word.letters, gap, digit)
-        and mended.all(other => other == repair or not reaches(other, word.letters, gap, digit))
+      supplies(new_pattern, word.letters, gap, digit)
+        and mended.all(
+          other => other == new_pattern or not reaches(other, word.letters, gap, digit)
+        )
     }
   }
 }
@@ -101,21 +111,23 @@ pub spec fn is_needed(
 // What holds once all the new patterns and exceptions are added.
 pub spec fn is_as_promised(
   inputs: Inputs,
-  repairs: [Pattern],
-  added: [Word],
+  new_patterns: [Pattern],
+  new_exceptions: [Word],
   beyond_repair: [List<Mistake>],
 ) -> Bool {
   beyond_repair.size == inputs.words.size and every mended: List<Pattern> {
     every overrides: List<Word> {
-      if adds_all(mended, inputs.matcher.patterns, repairs)
-          and inserts_all(overrides, inputs.exceptions.words, added) {
+      if adds_all(mended, inputs.matcher.patterns, new_patterns)
+          and inserts_all(overrides, inputs.exceptions.words, new_exceptions) {
         every index, word in inputs.words {
           leaves_just(mended, overrides, inputs, word, beyond_repair[index])
         }
-          and every repair in repairs {
-            inputs.words.any(word => wins_outright(repair, mended, word, inputs.margins))
+          and every new_pattern in new_patterns {
+            inputs.words.any(word => wins_outright(new_pattern, mended, word, inputs.margins))
           }
-          and every exception in added { is_needed(exception, mended, overrides, inputs.margins) }
+          and every exception in new_exceptions {
+            is_needed(exception, mended, overrides, inputs.margins)
+          }
       }
     }
   }
@@ -142,15 +154,17 @@ pub spec fn are_all_found(by_word: [List<Mistake>], inputs: Inputs) -> Bool {
 pub spec fn is_settled(
   inputs: Inputs,
   by_word: [List<Mistake>],
-  repairs: [Pattern],
+  new_patterns: [Pattern],
   left: [List<Mistake>],
 ) -> Bool {
   are_all_found(by_word, inputs)
     and left.size == by_word.size
-    and every repair in repairs { safety.is_safe_pattern(repair, inputs) }
-    and every repair in repairs { has_own_mistake(repair, repairs, inputs.words, by_word) }
+    and every new_pattern in new_patterns { safety.is_safe_pattern(new_pattern, inputs) }
+    and every new_pattern in new_patterns {
+      has_own_mistake(new_pattern, new_patterns, inputs.words, by_word)
+    }
     and every index, word in inputs.words {
-      are_unfixed_by_patterns(left[index], by_word[index], word, repairs)
+      are_unfixed_by_patterns(left[index], by_word[index], word, new_patterns)
     }
 }
 
@@ -166,47 +180,47 @@ pub spec fn are_left(left: [List<Mistake>], mended: [Pattern], inputs: Inputs) -
 pub proof fn left_if_settled(
   inputs: Inputs,
   by_word: [List<Mistake>],
-  repairs: [Pattern],
+  new_patterns: [Pattern],
   left: [List<Mistake>],
   mended: [Pattern],
 ) {
-  require is_settled(inputs, by_word, repairs, left),
-    adds_all(mended, inputs.matcher.patterns, repairs)
+  require is_settled(inputs, by_word, new_patterns, left),
+    adds_all(mended, inputs.matcher.patterns, new_patterns)
 
   claim are_left(left, mended, inputs)
-  claim every repair in repairs {
-    inputs.words.any(word => wins_outright(repair, mended, word, inputs.margins))
+  claim every new_pattern in new_patterns {
+    inputs.words.any(word => wins_outright(new_pattern, mended, word, inputs.margins))
   }
 
   prove every index, word in inputs.words {
     leaves_just(mended, inputs.exceptions.words, inputs, word, left[index])
   } by {
-    patterns_leave_the_unfixed(inputs, repairs, mended, word, by_word[index], left[index])
+    patterns_leave_the_unfixed(inputs, new_patterns, mended, word, by_word[index], left[index])
   }
 }
 
 proof fn patterns_leave_the_unfixed(
   inputs: Inputs,
-  repairs: [Pattern],
+  new_patterns: [Pattern],
   mended: [Pattern],
   word: Word,
   found: [Mistake],
   left: [Mistake],
 ) {
-  require adds_all(mended, inputs.matcher.patterns, repairs)
-  require are_found(found, inputs, word), are_unfixed_by_patterns(left, found, word, repairs)
-  require every repair in repairs {
-    safety.is_safe_in(repair, inputs.matcher.patterns, word, inputs.margins)
+  require adds_all(mended, inputs.matcher.patterns, new_patterns)
+  require are_found(found, inputs, word), are_unfixed_by_patterns(left, found, word, new_patterns)
+  require every new_pattern in new_patterns {
+    safety.is_safe_in(new_pattern, inputs.matcher.patterns, word, inputs.margins)
   }
 
   claim leaves_just(mended, inputs.exceptions.words, inputs, word, left)
 
   patterns = inputs.matcher.patterns
   prove every mistake in found {
-    every repair in repairs {
+    every new_pattern in new_patterns {
       if mistake.cause is :patterns(_) {
-        fixes(repair, word, mistake)
-          == safety.overrules(repair, patterns, word.letters, mistake.gap)
+        fixes(new_pattern, word, mistake)
+          == safety.overrules(new_pattern, patterns, word.letters, mistake.gap)
       }
     }
   }
@@ -214,14 +228,16 @@ proof fn patterns_leave_the_unfixed(
   prove every gap in 0..=word.letters.size {
     if inputs.margins.allow(word.letters.size, gap) {
       meaning.allows_break(mended, word.letters, gap)
-        == if repairs.any(repair => safety.overrules(repair, patterns, word.letters, gap)) {
+        == if new_patterns.any(
+          new_pattern => safety.overrules(new_pattern, patterns, word.letters, gap)
+        ) {
           word.breaks.has(gap)
         } else {
           meaning.allows_break(patterns, word.letters, gap)
         }
     }
   } by {
-    safety.gap_after_adding(patterns, repairs, mended, word.letters, gap, word.breaks.has(gap))
+    safety.gap_after_adding(patterns, new_patterns, mended, word.letters, gap, word.breaks.has(gap))
   }
 }
 

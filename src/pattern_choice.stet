@@ -1,4 +1,4 @@
-// Goes through the mistakes in order, and chooses a repair for each that has none yet.
+// Goes through the mistakes in order, and chooses a new pattern for each that has none yet.
 import ./audit { Findings, Inputs }
 import ./candidates { Candidate, Fragment, Marks, fragment_of }
 import ./entries { Pattern, Word }
@@ -8,15 +8,18 @@ import ./pruning
 import ./safety
 
 // The word and the gap are those of the mistake that it was chosen for.
-pub data Repair { pattern: Pattern, kind: Kind, fix_count: Int, word: Size, gap: Size }
+pub data NewPattern { pattern: Pattern, kind: Kind, fix_count: Int, word: Size, gap: Size }
 
-pub fn patterns_of(repairs: [Repair]) -> List<Pattern> { repairs.map(repair => repair.pattern) }
+pub fn patterns_of(new_patterns: [NewPattern]) -> List<Pattern> {
+  new_patterns.map(choice => choice.pattern)
+}
 
-// No repair has the letters and dots of an original pattern, or of another repair.
-pub spec fn are_new(repairs: [Repair], patterns: [Pattern]) -> Bool {
-  repairs.all_distinct(repair => fragment_of(repair.pattern)) and every repair in repairs {
-    patterns.all(pattern => fragment_of(pattern) != fragment_of(repair.pattern))
-  }
+// No new pattern has the letters and dots of an original pattern, or of another new one.
+pub spec fn are_new(new_patterns: [NewPattern], patterns: [Pattern]) -> Bool {
+  new_patterns.all_distinct(choice => fragment_of(choice.pattern))
+    and every choice in new_patterns {
+      patterns.all(pattern => fragment_of(pattern) != fragment_of(choice.pattern))
+    }
 }
 
 // No pattern can change what an exception does.
@@ -65,7 +68,7 @@ fn safe_candidates(inputs: Inputs, findings: Findings) -> Pool {
   safe
 }
 
-// A repair fixes a mistake just when it's one of that mistake's candidates, or has a higher digit.
+// A pattern fixes a mistake just when it's one of that mistake's candidates, or has a higher digit.
 fn is_fixed(options: [Candidate], chosen: Map<Fragment, Marks>) -> Bool {
   options.any(option => chosen.get(option.fragment()) is some(marks) and marks.cover(option.marks))
 }
@@ -85,19 +88,19 @@ fn best_option(options: [Candidate], safe: Pool, taken: Set<Fragment>) -> (Candi
   best
 }
 
-// Returns the repairs in the order chosen. Later ones may leave an earlier one with nothing to do.
-pub fn choose_patterns(inputs: Inputs, findings: Findings) -> List<Repair> {
+// Returns them in the order chosen. Later ones may leave an earlier one with nothing to do.
+pub fn choose_patterns(inputs: Inputs, findings: Findings) -> List<NewPattern> {
   proved require pruning.has_right_needs(inputs, findings)
 
-  claim every repair in result { safety.is_safe_pattern(repair.pattern, inputs) }
+  claim every choice in result { safety.is_safe_pattern(choice.pattern, inputs) }
   claim are_new(result, inputs.matcher.patterns)
 
   safe = safe_candidates(inputs, findings)
   var taken = Set.of(inputs.matcher.patterns.map(fragment_of))
-  var chosen = Map<Fragment, Marks>(), repairs = List<Repair>()
+  var chosen = Map<Fragment, Marks>(), new_patterns = List<NewPattern>()
   for index, word in inputs.words {
-    invariant every repair in repairs { safety.is_safe_pattern(repair.pattern, inputs) }
-    invariant every repair in repairs { taken.has(fragment_of(repair.pattern)) }
+    invariant every choice in new_patterns { safety.is_safe_pattern(choice.pattern, inputs) }
+    invariant every choice in new_patterns { taken.has(fragment_of(choice.pattern)) }
     invariant every pattern in inputs.matcher.patterns { taken.has(fragment_of(pattern)) }
 
     for mistake in findings.mistakes[index] {
@@ -110,9 +113,15 @@ pub fn choose_patterns(inputs: Inputs, findings: Findings) -> List<Repair> {
 
       // It comes from the pool, which every trusted word has been over.
       prove safety.is_safe_pattern(pattern, inputs)
-      repairs.push(Repair { pattern, kind: mistake.kind, fix_count, word: index, gap: mistake.gap })
+      new_patterns.push(NewPattern {
+        pattern,
+        kind: mistake.kind,
+        fix_count,
+        word: index,
+        gap: mistake.gap,
+      })
     }
   }
 
-  repairs
+  new_patterns
 }

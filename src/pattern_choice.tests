@@ -2,14 +2,14 @@ import ./model { Language }
 import ./model_repairs { Job }
 import ./samples { Sample, inputs_of }
 
-fn choose_for(language: Language, words: [Text]) -> List<Repair> {
+fn choose_for(language: Language, words: [Text]) -> List<NewPattern> {
   inputs = inputs_of(language, words)
   choose_patterns(inputs, audit.run(inputs))
 }
 
 fn chosen(patterns: Str, words: Str, exceptions: Str = "") -> List<Text> {
   language = Language { patterns: [patterns], exceptions: [exceptions], left: 1, right: 1 }
-  choose_for(language, [words]).map(repair => "{repair.pattern.text} {repair.fix_count}")
+  choose_for(language, [words]).map(choice => "{choice.pattern.text} {choice.fix_count}")
 }
 
 test "the candidate that fixes most is chosen, and a mistake that it fixes is skipped" {
@@ -43,7 +43,7 @@ test "nothing is chosen for a winning 9, an exception's mistake or a word that's
 test "the choices are the model's" (sample: Sample) {
   job = Job { language: sample.language(), words: sample.word_list() }
   found = choose_for(job.language, job.words)
-    .map(repair => "{repair.pattern.text} {repair.fix_count} {repair.word} {repair.gap}")
+    .map(choice => "{choice.pattern.text} {choice.fix_count} {choice.word} {choice.gap}")
   expect found == job.chosen().map(choice => {
     "{choice.text} {choice.fixes.size} {choice.example.word} {choice.example.gap}"
   })

@@ -1,4 +1,4 @@
-// Settles which of the chosen repairs are needed, and which mistakes they leave.
+// Settles which repairs are made, and which mistakes they leave.
 import ./audit { Findings, Inputs }
 import ./candidates { fragment_of }
 import ./entries { Pattern, Word }
@@ -9,14 +9,15 @@ import ./matcher { Matcher }
 import ./meaning
 import ./mistakes { Mistake }
 import ./outcome { fixes }
-import ./pattern_choice { Repair, choose_patterns, patterns_of }
+import ./pattern_choice { NewPattern, choose_patterns, patterns_of }
 import ./pruning
 import ./safety
 import ./ties { Tie }
 
+// The repairs are the new patterns and the new exceptions together.
 pub data Plan {
-  repairs: List<Repair>,               // the new patterns, with those that fix most first
-  exceptions: List<Word>,              // the new exceptions, in the list's order
+  patterns: List<NewPattern>,          // those that fix most come first
+  exceptions: List<Word>,              // in the list's order
   beyond_repair: List<List<Mistake>>,  // for each listed word
 }
 
@@ -31,14 +32,14 @@ pub fn plan(inputs: Inputs, findings: Findings, adds_exceptions: Bool) -> Plan {
   proved require can_rely_on(findings, inputs)
 
   // No repair turns a correct gap of a trusted word into a mistake, even after pruning.
-  claim every repair in result.repairs { safety.is_safe_pattern(repair.pattern, inputs) }
-  claim safety.spoil_nothing(patterns_of(result.repairs), result.exceptions, inputs, findings)
+  claim every choice in result.patterns { safety.is_safe_pattern(choice.pattern, inputs) }
+  claim safety.spoil_nothing(patterns_of(result.patterns), result.exceptions, inputs, findings)
 
   // With all the repairs, just the mistakes beyond repair are left, each new pattern wins a
   // gap, and no new exception is needless.
   claim outcome.is_as_promised(
     inputs,
-    patterns_of(result.repairs),
+    patterns_of(result.patterns),
     result.exceptions,
     result.beyond_repair,
   )
@@ -58,16 +59,16 @@ pub fn plan(inputs: Inputs, findings: Findings, adds_exceptions: Bool) -> Plan {
   }
 
   // TeX would accept them.
-  claim pattern_choice.are_new(result.repairs, inputs.matcher.patterns)
+  claim pattern_choice.are_new(result.patterns, inputs.matcher.patterns)
 
   chosen = choose_patterns(inputs, findings)
-  repairs = most_fixes_first(needed(chosen, inputs.words, findings.mistakes))
-  left = unfixed_by_patterns(Matcher(patterns_of(repairs)), inputs.words, findings.mistakes)
+  new_patterns = most_fixes_first(needed(chosen, inputs.words, findings.mistakes))
+  left = unfixed_by_patterns(Matcher(patterns_of(new_patterns)), inputs.words, findings.mistakes)
   exceptions = if adds_exceptions { choose_exceptions(inputs, left) } else { [] }
   spec unfinished = left
   beyond_repair = unfixed_by_exceptions(Exceptions(exceptions), inputs.words, left)
 
-  spec patterns = patterns_of(repairs)
+  spec patterns = patterns_of(new_patterns)
   proof exception_outcome.safe_if_allowed(
     inputs, findings.mistakes, patterns, unfinished, exceptions,
   )
@@ -75,84 +76,84 @@ pub fn plan(inputs: Inputs, findings: Findings, adds_exceptions: Bool) -> Plan {
   proof exception_outcome.promised_if_finished(
     inputs, findings.mistakes, patterns, unfinished, exceptions, beyond_repair,
   )
-  Plan { repairs, exceptions, beyond_repair }
+  Plan { patterns: new_patterns, exceptions, beyond_repair }
 }
 
 pub proof fn exceptions_change_no_pattern(inputs: Inputs, findings: Findings) {
   require can_rely_on(findings, inputs)
 
-  claim plan(inputs, findings, true).repairs == plan(inputs, findings, false).repairs
+  claim plan(inputs, findings, true).patterns == plan(inputs, findings, false).patterns
 }
 
-spec fn are_distinct(repairs: [Repair]) -> Bool {
-  repairs.all_distinct(repair => fragment_of(repair.pattern))
+spec fn are_distinct(new_patterns: [NewPattern]) -> Bool {
+  new_patterns.all_distinct(choice => fragment_of(choice.pattern))
 }
 
-fn most_fixes_first(repairs: [Repair]) -> List<Repair> {
-  claim if are_distinct(repairs) { are_distinct(result) }
-  claim every repair: Repair { result.has(repair) == repairs.has(repair) }
+fn most_fixes_first(new_patterns: [NewPattern]) -> List<NewPattern> {
+  claim if are_distinct(new_patterns) { are_distinct(result) }
+  claim every choice: NewPattern { result.has(choice) == new_patterns.has(choice) }
   claim every pattern: Pattern {
-    patterns_of(result).has(pattern) == patterns_of(repairs).has(pattern)
+    patterns_of(result).has(pattern) == patterns_of(new_patterns).has(pattern)
   }
 
-  repairs.sorted_by(repair => -repair.fix_count)
+  new_patterns.sorted_by(choice => -choice.fix_count)
 }
 
-// From the last to the first, drops each repair whose mistakes are all fixed by others that remain.
-fn needed(chosen: [Repair], words: [Word], by_word: [List<Mistake>]) -> List<Repair> {
+// From the last to the first, drops each pattern whose mistakes are all fixed by those that remain.
+fn needed(chosen: [NewPattern], words: [Word], by_word: [List<Mistake>]) -> List<NewPattern> {
   require by_word.size == words.size
 
-  claim every repair in result { chosen.has(repair) }
+  claim every choice in result { chosen.has(choice) }
   claim if are_distinct(chosen) { are_distinct(result) }
   claim every pattern in patterns_of(result) {
     outcome.has_own_mistake(pattern, patterns_of(result), words, by_word)
   }
 
-  // The repairs that fix one mistake are like patterns that tie: one of them has to stay.
+  // The new patterns that fix one mistake are like those that tie: one of them has to stay.
   shared = ties_of(Matcher(patterns_of(chosen)), words, by_word)
   is_dropped = ties.choose_removals(shared, List.filled(chosen.size, true))
-  var kept = List<Repair>()
-  for id, repair in chosen {
+  var kept = List<NewPattern>()
+  for id, choice in chosen {
     invariant every each in kept {
       any seen in 0..id { not is_dropped[seen] and chosen[seen] == each }
     }
 
-    if not is_dropped[id] { kept.push(repair) }
+    if not is_dropped[id] { kept.push(choice) }
   }
 
   kept
 }
 
-spec fn are_fixers(ids: [Size], repairs: [Pattern], word: Word, mistake: Mistake) -> Bool {
-  ids.all(id => id < repairs.size)
-    and every id, repair in repairs { ids.has(id) == fixes(repair, word, mistake) }
+spec fn are_fixers(ids: [Size], new_patterns: [Pattern], word: Word, mistake: Mistake) -> Bool {
+  ids.all(id => id < new_patterns.size)
+    and every id, pattern in new_patterns { ids.has(id) == fixes(pattern, word, mistake) }
 }
 
-// Returns the ids of the repairs that fix the mistake.
-fn fixers(repairs: Matcher, word: Word, mistake: Mistake) -> Tie {
-  claim are_fixers(result, repairs.patterns, word, mistake)
-  claim result.is_empty() == not repairs.patterns.any(repair => fixes(repair, word, mistake))
+// Returns the ids of the new patterns that fix the mistake.
+fn fixers(new_patterns: Matcher, word: Word, mistake: Mistake) -> Tie {
+  claim are_fixers(result, new_patterns.patterns, word, mistake)
+  claim result.is_empty() == not new_patterns.patterns.any(pattern => fixes(pattern, word, mistake))
 
   :patterns(verdict) = mistake.cause else return []
-  repairs.votes(word.letters)
+  new_patterns.votes(word.letters)
     .filter(vote => vote.gap == mistake.gap and vote.digit > verdict.digit)
     .map(vote => vote.id)
 }
 
 // Returns the fixers of each mistake that has any.
-fn ties_of(repairs: Matcher, words: [Word], by_word: [List<Mistake>]) -> List<Tie> {
+fn ties_of(new_patterns: Matcher, words: [Word], by_word: [List<Mistake>]) -> List<Tie> {
   require by_word.size == words.size
 
   claim every tie in result {
     tie.size > 0 and any index, word in words {
-      by_word[index].any(mistake => are_fixers(tie, repairs.patterns, word, mistake))
+      by_word[index].any(mistake => are_fixers(tie, new_patterns.patterns, word, mistake))
     }
   }
 
   var found = List<Tie>()
   for index, word in words {
     for mistake in by_word[index] {
-      ids = fixers(repairs, word, mistake)
+      ids = fixers(new_patterns, word, mistake)
       if not ids.is_empty() { found.push(ids) }
     }
   }
@@ -161,7 +162,7 @@ fn ties_of(repairs: Matcher, words: [Word], by_word: [List<Mistake>]) -> List<Ti
 }
 
 fn unfixed_by_patterns(
-  repairs: Matcher,
+  new_patterns: Matcher,
   words: [Word],
   by_word: [List<Mistake>],
 ) -> List<List<Mistake>> {
@@ -169,11 +170,11 @@ fn unfixed_by_patterns(
 
   claim result.size == words.size
   claim every index, word in words {
-    outcome.are_unfixed_by_patterns(result[index], by_word[index], word, repairs.patterns)
+    outcome.are_unfixed_by_patterns(result[index], by_word[index], word, new_patterns.patterns)
   }
 
   List.filled_by(words.size, index => {
-    by_word[index].filter(mistake => fixers(repairs, words[index], mistake).is_empty())
+    by_word[index].filter(mistake => fixers(new_patterns, words[index], mistake).is_empty())
   })
 }
 

@@ -11,7 +11,7 @@ fn language_of(patterns: Str) -> Language {
   Language { patterns: [patterns], exceptions: [], left: 1, right: 1 }
 }
 
-fn Plan.texts(self) -> List<Text> { @repairs.map(repair => repair.pattern.text) }
+fn Plan.pattern_texts(self) -> List<Text> { @patterns.map(choice => choice.pattern.text) }
 
 fn slips_of(by_word: [List<Mistake>]) -> List<Slip> {
   var slips = List<Slip>()
@@ -23,23 +23,23 @@ fn slips_of(by_word: [List<Mistake>]) -> List<Slip> {
 }
 
 test "a repair is dropped if later ones fix all its mistakes" {
-  expect plan_for(language_of(""), ["c-a a-a c-c b-c"]).texts() == ["1a.", "1c."]
+  expect plan_for(language_of(""), ["c-a a-a c-c b-c"]).pattern_texts() == ["1a.", "1c."]
 }
 
 test "the repairs that fix most come first, and equals in the order chosen" {
-  expect plan_for(language_of(""), ["x-y ta-ble ca-ble c-d"]).texts()
+  expect plan_for(language_of(""), ["x-y ta-ble ca-ble c-d"]).pattern_texts()
     == ["a1ble.", ".x1y.", ".c1d."]
 }
 
 test "a repair with a higher digit can take the place of an earlier one" {
-  expect plan_for(language_of("ca2"), ["a-b ca-b"]).texts() == ["a3b."]
+  expect plan_for(language_of("ca2"), ["a-b ca-b"]).pattern_texts() == ["a3b."]
 }
 
 test "the repairs, and the mistakes beyond repair, are the model's" (sample: Sample) {
   job = Job { language: sample.language(), words: sample.word_list() }
   found = plan_for(job.language, job.words)
-  expected = job.repairs()
-  expect found.texts() == expected.map(repair => repair.text)
+  expected = job.new_patterns()
+  expect found.pattern_texts() == expected.map(choice => choice.text)
   expect slips_of(found.beyond_repair) == job.beyond_repair(expected)
 }
 
@@ -48,7 +48,7 @@ test "no choice of the repairs spoils a trusted word, before or after pruning" (
   left_out: List<u8>,
 ) {
   job = Job { language: sample.language(), words: sample.word_list() }
-  var added = plan_for(job.language, job.words).texts()
+  var added = plan_for(job.language, job.words).pattern_texts()
   for pick in left_out.first_items(3) {
     if not added.is_empty() { _ = added.remove(Int(pick) % added.size) }
   }
@@ -68,7 +68,7 @@ test "no choice of the repairs spoils a trusted word, before or after pruning" (
 test "a second audit finds just what's beyond repair, and needs every repair" (sample: Sample) {
   (language, words) = (sample.language(), sample.word_list())
   found = plan_for(language, words)
-  repaired = Language { ..language, patterns: language.patterns + found.texts() }
+  repaired = Language { ..language, patterns: language.patterns + found.pattern_texts() }
   second = audit.run(inputs_of(repaired, words))
   expect slips_of(second.mistakes) == slips_of(found.beyond_repair)
   for id in language.patterns.size..repaired.patterns.size {
@@ -112,12 +112,12 @@ test "a word that has an exception gets none, even if that one is needless" {
 
 fn expect_the_models_exceptions(job: Job) {
   found = plan_for(job.language, job.words, adds_exceptions: true)
-  expect found.repairs == plan_for(job.language, job.words).repairs
+  expect found.patterns == plan_for(job.language, job.words).patterns
 
-  repairs = job.repairs()
-  excepted = job.exceptions(repairs)
+  choices = job.new_patterns()
+  excepted = job.new_exceptions(choices)
   expect found.exception_names() == excepted.map(index => "{job.words[index]} w:{index + 1}")
-  expect slips_of(found.beyond_repair) == job.left_after(repairs, excepted)
+  expect slips_of(found.beyond_repair) == job.left_after(choices, excepted)
 }
 
 test "the exceptions and what they leave are the model's, and the patterns don't change" (
@@ -141,7 +141,7 @@ test "the exceptions spoil no trusted word, with or without the new patterns and
   findings = audit.run(inputs_of(job.language, job.words))
   for base in [job.language, pruned(job.language, findings)] {
     exceptions = base.exceptions + found.exceptions.map(word => word.text)
-    for patterns in [base.patterns, base.patterns + found.texts()] {
+    for patterns in [base.patterns, base.patterns + found.pattern_texts()] {
       repaired = Language { ..base, patterns, exceptions }
       expect not job.trusted().any(word => spoils(job.language, repaired, word))
     }
@@ -155,7 +155,7 @@ test "a second audit finds just what the exceptions leave, and needs every repai
   found = plan_for(language, words, adds_exceptions: true)
   repaired = Language {
     ..language,
-    patterns: language.patterns + found.texts(),
+    patterns: language.patterns + found.pattern_texts(),
     exceptions: found.exceptions.map(word => word.text) + language.exceptions,
   }
 

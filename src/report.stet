@@ -15,7 +15,8 @@ pub fn text(inputs: Inputs, findings: Findings, plan: Plan?) -> Text {
   add_section(edit out, "Redundant patterns", redundant_lines(inputs, findings))
   add_section(edit out, "Untested patterns", untested_lines(inputs, findings))
   if plan is some(planned) {
-    add_section(edit out, "Repairs", repair_lines(inputs, planned) + exception_lines(planned))
+    added = new_pattern_lines(inputs, planned) + new_exception_lines(planned)
+    add_section(edit out, "Repairs", added)
     add_section(edit out, "Beyond repair", beyond_repair_lines(inputs, planned))
   }
 
@@ -134,15 +135,15 @@ fn untested_lines(inputs: Inputs, findings: Findings) -> List<Text> {
   lines
 }
 
-fn repair_lines(inputs: Inputs, plan: Plan) -> List<Text> {
-  plan.repairs.map(repair => {
-    word = inputs.words[repair.word]
-    fixes = "fixes {repair.fix_count.with_commas()} {repair.kind.name}"
-    "{repair.pattern.text}  {fixes}, as at {marked(word, repair.gap)} ({word.place})"
+fn new_pattern_lines(inputs: Inputs, plan: Plan) -> List<Text> {
+  plan.patterns.map(choice => {
+    word = inputs.words[choice.word]
+    fixes = "fixes {choice.fix_count.with_commas()} {choice.kind.name}"
+    "{choice.pattern.text}  {fixes}, as at {marked(word, choice.gap)} ({word.place})"
   })
 }
 
-fn exception_lines(plan: Plan) -> List<Text> {
+fn new_exception_lines(plan: Plan) -> List<Text> {
   plan.exceptions.map(word => "{word.text}  as an exception ({word.place})")
 }
 
@@ -166,7 +167,7 @@ fn summary(inputs: Inputs, findings: Findings) -> Text {
 }
 
 fn repair_summary(inputs: Inputs, plan: Plan) -> Text {
-  added = (plan.repairs.size + plan.exceptions.size).with_noun("repair", "repairs")
+  added = (plan.patterns.size + plan.exceptions.size).with_noun("repair", "repairs")
   words = inputs.words.size.with_noun("word", "words")
   "With {added}: {plan.correct_word_count().with_commas()} of {words}."
 }

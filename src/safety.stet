@@ -13,12 +13,17 @@ pub spec fn is_trusted(inputs: Inputs, word: Word) -> Bool {
       and inputs.exceptions.words[id] == word)
 }
 
-// Wherever the repair's digit beats the winning digit in the word, it gives what the word has.
-pub spec fn is_safe_in(repair: Pattern, patterns: [Pattern], word: Word, margins: Margins) -> Bool {
+// Wherever the new pattern's digit beats the winning digit in the word, it gives what the word has.
+pub spec fn is_safe_in(
+  new_pattern: Pattern,
+  patterns: [Pattern],
+  word: Word,
+  margins: Margins,
+) -> Bool {
   every gap in 0..=word.letters.size {
     every digit: Digit {
       if margins.allow(word.letters.size, gap)
-          and supplies(repair, word.letters, gap, digit)
+          and supplies(new_pattern, word.letters, gap, digit)
           and beats_all(patterns, word.letters, gap, digit) {
         (digit % 2 == 1) == word.breaks.has(gap)
       }
@@ -27,23 +32,23 @@ pub spec fn is_safe_in(repair: Pattern, patterns: [Pattern], word: Word, margins
 }
 
 // The new pattern is safe in every trusted word.
-pub spec fn is_safe_pattern(repair: Pattern, inputs: Inputs) -> Bool {
+pub spec fn is_safe_pattern(new_pattern: Pattern, inputs: Inputs) -> Bool {
   every word: Word {
     if is_trusted(inputs, word) {
-      is_safe_in(repair, inputs.matcher.patterns, word, inputs.margins)
+      is_safe_in(new_pattern, inputs.matcher.patterns, word, inputs.margins)
     }
   }
 }
 
-// Any or all of the repairs were added to the patterns, in any order.
-pub spec fn adds_some(mended: [Pattern], patterns: [Pattern], repairs: [Pattern]) -> Bool {
+// Any or all of the new patterns were added to the others, in any order.
+pub spec fn adds_some(mended: [Pattern], patterns: [Pattern], new_patterns: [Pattern]) -> Bool {
   patterns.all(pattern => mended.has(pattern))
-    and mended.all(pattern => patterns.has(pattern) or repairs.has(pattern))
+    and mended.all(pattern => patterns.has(pattern) or new_patterns.has(pattern))
 }
 
 // Any or all of the new exceptions were put among the others, anywhere and in any order.
-pub spec fn inserts_some(overrides: [Word], exceptions: [Word], added: [Word]) -> Bool {
-  overrides.filter(word => not added.has(word)) == exceptions
+pub spec fn inserts_some(overrides: [Word], exceptions: [Word], new_exceptions: [Word]) -> Bool {
+  overrides.filter(word => not new_exceptions.has(word)) == exceptions
 }
 
 // The exception's word has none yet, and in each of its listings, it gives what the listing has
@@ -63,8 +68,8 @@ pub spec fn is_safe_exception(exception: Word, patterns: [Pattern], inputs: Inpu
 // However the findings are acted on, and whichever new patterns and exceptions are added, each
 // correct gap of a trusted word stays correct.
 pub spec fn spoil_nothing(
-  repairs: [Pattern],
-  added: [Word],
+  new_patterns: [Pattern],
+  new_exceptions: [Word],
   inputs: Inputs,
   findings: Findings,
 ) -> Bool {
@@ -73,8 +78,8 @@ pub spec fn spoil_nothing(
       every overrides: List<Word> {
         every word: Word {
           if kept.follows(inputs, findings)
-              and adds_some(mended, kept.patterns, repairs)
-              and inserts_some(overrides, kept.exceptions, added)
+              and adds_some(mended, kept.patterns, new_patterns)
+              and inserts_some(overrides, kept.exceptions, new_exceptions)
               and is_trusted(inputs, word) {
             stays_correct(word, inputs, mended, overrides)
           }
@@ -100,26 +105,26 @@ pub spec fn stays_correct(
 }
 
 pub proof fn harmless_if_safe(
-  repairs: [Pattern],
-  added: [Word],
+  new_patterns: [Pattern],
+  new_exceptions: [Word],
   inputs: Inputs,
   findings: Findings,
 ) {
   require pruning.has_right_needs(inputs, findings), pruning.protects_all(inputs, findings)
-  require every repair in repairs { is_safe_pattern(repair, inputs) }
-  require every exception in added {
+  require every new_pattern in new_patterns { is_safe_pattern(new_pattern, inputs) }
+  require every exception in new_exceptions {
     is_safe_exception(exception, inputs.matcher.patterns, inputs)
   }
 
-  claim spoil_nothing(repairs, added, inputs, findings)
+  claim spoil_nothing(new_patterns, new_exceptions, inputs, findings)
 
   prove every kept: Kept {
     every mended: List<Pattern> {
       every overrides: List<Word> {
         every word: Word {
           if kept.follows(inputs, findings)
-              and adds_some(mended, kept.patterns, repairs)
-              and inserts_some(overrides, kept.exceptions, added)
+              and adds_some(mended, kept.patterns, new_patterns)
+              and inserts_some(overrides, kept.exceptions, new_exceptions)
               and is_trusted(inputs, word) {
             stays_correct(word, inputs, mended, overrides)
           }
@@ -127,8 +132,8 @@ pub proof fn harmless_if_safe(
       }
     }
   } by {
-    word_stays_correct(repairs, inputs, findings, kept, mended, word)
-    inserting_spoils_nothing(inputs, mended, kept.exceptions, added, overrides, word)
+    word_stays_correct(new_patterns, inputs, findings, kept, mended, word)
+    inserting_spoils_nothing(inputs, mended, kept.exceptions, new_exceptions, overrides, word)
   }
 }
 
@@ -136,33 +141,33 @@ proof fn inserting_spoils_nothing(
   inputs: Inputs,
   mended: [Pattern],
   kept: [Word],
-  added: [Word],
+  new_exceptions: [Word],
   overrides: [Word],
   word: Word,
 ) {
   require is_trusted(inputs, word), stays_correct(word, inputs, mended, kept)
-  require inserts_some(overrides, kept, added)
-  require every exception in added {
+  require inserts_some(overrides, kept, new_exceptions)
+  require every exception in new_exceptions {
     is_safe_exception(exception, inputs.matcher.patterns, inputs)
   }
 
   claim stays_correct(word, inputs, mended, overrides)
 
   // Either a new exception applies, and is safe, or nothing has changed for the word.
-  applies_after_inserting(overrides, kept, added, word.letters)
+  applies_after_inserting(overrides, kept, new_exceptions, word.letters)
 }
 
 // A word gets a new exception, or else just what it had.
 pub proof fn applies_after_inserting(
   overrides: [Word],
   exceptions: [Word],
-  added: [Word],
+  new_exceptions: [Word],
   letters: [Char],
 ) {
-  require inserts_some(overrides, exceptions, added)
+  require inserts_some(overrides, exceptions, new_exceptions)
 
   claim if exception_for(overrides, letters) is some(id) {
-    added.has(overrides[id])
+    new_exceptions.has(overrides[id])
       or (exception_for(exceptions, letters) is some(at) and exceptions[at] == overrides[id])
   } else {
     exception_for(exceptions, letters) is none
@@ -170,12 +175,17 @@ pub proof fn applies_after_inserting(
 
   if overrides.size > 0 {
     earlier = overrides[..overrides.size - 1]
-    applies_after_inserting(earlier, earlier.filter(word => not added.has(word)), added, letters)
+    applies_after_inserting(
+      earlier,
+      earlier.filter(word => not new_exceptions.has(word)),
+      new_exceptions,
+      letters,
+    )
   }
 }
 
 proof fn word_stays_correct(
-  repairs: [Pattern],
+  new_patterns: [Pattern],
   inputs: Inputs,
   findings: Findings,
   kept: Kept,
@@ -183,9 +193,9 @@ proof fn word_stays_correct(
   word: Word,
 ) {
   require pruning.has_right_needs(inputs, findings), pruning.is_protected(inputs, findings, word)
-  require kept.follows(inputs, findings), adds_some(mended, kept.patterns, repairs)
-  require every repair in repairs {
-    is_safe_in(repair, inputs.matcher.patterns, word, inputs.margins)
+  require kept.follows(inputs, findings), adds_some(mended, kept.patterns, new_patterns)
+  require every new_pattern in new_patterns {
+    is_safe_in(new_pattern, inputs.matcher.patterns, word, inputs.margins)
   }
 
   claim stays_correct(word, inputs, mended, kept.exceptions)
@@ -200,7 +210,7 @@ proof fn word_stays_correct(
     }
   } by {
     pruning_lowers_nothing(patterns, findings.is_redundant, kept.patterns, word.letters, gap)
-    gap_after_adding(kept.patterns, repairs, mended, word.letters, gap, word.breaks.has(gap))
+    gap_after_adding(kept.patterns, new_patterns, mended, word.letters, gap, word.breaks.has(gap))
   }
 }
 
@@ -219,31 +229,38 @@ proof fn pruning_lowers_nothing(
   }
 }
 
-pub spec fn overrules(repair: Pattern, patterns: [Pattern], letters: [Char], gap: Int) -> Bool {
+pub spec fn overrules(
+  new_pattern: Pattern,
+  patterns: [Pattern],
+  letters: [Char],
+  gap: Int,
+) -> Bool {
   any digit: Digit {
-    supplies(repair, letters, gap, digit) and beats_all(patterns, letters, gap, digit)
+    supplies(new_pattern, letters, gap, digit) and beats_all(patterns, letters, gap, digit)
   }
 }
 
-// If the repairs that overrule the patterns at a gap all agree, they decide it.
+// If the new patterns that overrule the others at a gap all agree, they decide it.
 pub proof fn gap_after_adding(
   patterns: [Pattern],
-  repairs: [Pattern],
+  new_patterns: [Pattern],
   mended: [Pattern],
   letters: [Char],
   gap: Int,
   is_break: Bool,
 ) {
-  require adds_some(mended, patterns, repairs)
-  require every repair in repairs {
+  require adds_some(mended, patterns, new_patterns)
+  require every new_pattern in new_patterns {
     every digit: Digit {
-      if supplies(repair, letters, gap, digit) and beats_all(patterns, letters, gap, digit) {
+      if supplies(new_pattern, letters, gap, digit) and beats_all(patterns, letters, gap, digit) {
         (digit % 2 == 1) == is_break
       }
     }
   }
 
-  claim if mended.any(repair => repairs.has(repair) and overrules(repair, patterns, letters, gap)) {
+  claim if mended.any(
+    new_pattern => new_patterns.has(new_pattern) and overrules(new_pattern, patterns, letters, gap)
+  ) {
     allows_break(mended, letters, gap) == is_break
   } else {
     allows_break(mended, letters, gap) == allows_break(patterns, letters, gap)
@@ -256,7 +273,7 @@ pub proof fn gap_after_adding(
     if digit > 0 { beats_all(patterns, letters, gap, digit) == (digit > before) }
   }
 
-  // A new winner can only be a repair that beats the old one.
+  // A new winner can only be a new pattern that beats the old one.
   prove if after > before { (after % 2 == 1) == is_break }
 }
 

@@ -8,68 +8,80 @@ import ./mistakes { Mistake }
 // Every listing of the word has a mistake at the gap.
 pub spec fn is_common_fault(
   words: [Word],
-  left: [List<Mistake>],
+  after_patterns: [List<Mistake>],
   letters: [Char],
   gap: Int,
 ) -> Bool {
   every index, word in words {
     word.letters != letters
-      or (left.get(index) is some(found) and found.any(mistake => mistake.gap == gap))
+      or (after_patterns.get(index) is some(found) and found.any(mistake => mistake.gap == gap))
   }
 }
 
 // The listing has mistakes, its word's other listings share them, and the word has no exception.
-pub spec fn qualifies(inputs: Inputs, left: [List<Mistake>], index: Int) -> Bool {
+pub spec fn qualifies(inputs: Inputs, after_patterns: [List<Mistake>], index: Int) -> Bool {
   word = inputs.words.get(index) else return false
-  found = left.get(index) else return false
+  found = after_patterns.get(index) else return false
   found.size > 0
     and exception_for(inputs.exceptions.words, word.letters) is none
-    and found.all(mistake => is_common_fault(inputs.words, left, word.letters, mistake.gap))
+    and found.all(
+      mistake => is_common_fault(inputs.words, after_patterns, word.letters, mistake.gap)
+    )
 }
 
 // Each is a listing that qualifies, and no word has two.
-pub spec fn are_allowed(new_exceptions: [Word], inputs: Inputs, left: [List<Mistake>]) -> Bool {
+pub spec fn are_allowed(
+  new_exceptions: [Word],
+  inputs: Inputs,
+  after_patterns: [List<Mistake>],
+) -> Bool {
   new_exceptions.all_distinct(word => word.letters) and every exception in new_exceptions {
-    any index, word in inputs.words { word == exception and qualifies(inputs, left, index) }
+    any index, word in inputs.words {
+      word == exception and qualifies(inputs, after_patterns, index)
+    }
   }
 }
 
 // Each listing that qualifies is there, or another of its word is.
-pub spec fn overlook_none(new_exceptions: [Word], inputs: Inputs, left: [List<Mistake>]) -> Bool {
+pub spec fn overlook_none(
+  new_exceptions: [Word],
+  inputs: Inputs,
+  after_patterns: [List<Mistake>],
+) -> Bool {
   every index, word in inputs.words {
-    if qualifies(inputs, left, index) {
+    if qualifies(inputs, after_patterns, index) {
       new_exceptions.any(exception => exception.letters == word.letters)
     }
   }
 }
 
-// Returns the listings that become exceptions, in the list's order. `left` has the mistakes that
-// the new patterns leave in each listing.
-pub fn choose_exceptions(inputs: Inputs, left: [List<Mistake>]) -> List<Word> {
-  require left.size == inputs.words.size
+// Returns the listings that become exceptions, in the list's order. `after_patterns` has the
+// mistakes that the new patterns leave in each listing.
+pub fn choose_exceptions(inputs: Inputs, after_patterns: [List<Mistake>]) -> List<Word> {
+  require after_patterns.size == inputs.words.size
 
-  claim are_allowed(result, inputs, left)
-  claim overlook_none(result, inputs, left)
+  claim are_allowed(result, inputs, after_patterns)
+  claim overlook_none(result, inputs, after_patterns)
 
-  common = common_faults(inputs.words, left)
+  common = common_faults(inputs.words, after_patterns)
   var chosen = List<Word>(), given = Set<List<Char>>()
   for index, word in inputs.words {
-    invariant are_allowed(chosen, inputs, left)
+    invariant are_allowed(chosen, inputs, after_patterns)
     invariant every letters: List<Char> {
       given.has(letters) == chosen.any(exception => exception.letters == letters)
     }
 
     invariant every seen in 0..index {
-      if qualifies(inputs, left, seen) { given.has(inputs.words[seen].letters) }
+      if qualifies(inputs, after_patterns, seen) { given.has(inputs.words[seen].letters) }
     }
 
-    if left[index].is_empty() or given.has(word.letters) { continue }
+    if after_patterns[index].is_empty() or given.has(word.letters) { continue }
     if inputs.exceptions.find(word.letters) is not none { continue }
 
     // An exception applies to every listing of its word, so it may only change gaps that are faulty
     // in all of them.
     faults = common.get(word.letters) else panic("every listed word has an entry")
-    if not left[index].all(mistake => faults.has(mistake.gap)) { continue }
+    if not after_patterns[index].all(mistake => faults.has(mistake.gap)) { continue }
     given.add(word.letters)
     chosen.push(word)
   }
@@ -78,12 +90,14 @@ pub fn choose_exceptions(inputs: Inputs, left: [List<Mistake>]) -> List<Word> {
 }
 
 // Returns, for each word's letters, the gaps where all its listings have a mistake.
-fn common_faults(words: [Word], left: [List<Mistake>]) -> Map<List<Char>, List<Size>> {
-  require left.size == words.size
+fn common_faults(words: [Word], after_patterns: [List<Mistake>]) -> Map<List<Char>, List<Size>> {
+  require after_patterns.size == words.size
 
   claim every word in words { result.has(word.letters) }
   claim every letters, gaps in result {
-    every gap: Size { gaps.has(gap) == is_common_fault(words, left, letters, gap) }
+    every gap: Size {
+      gaps.has(gap) == is_common_fault(words, after_patterns, letters, gap)
+    }
   }
 
   var common = Map<List<Char>, List<Size>>()
@@ -91,27 +105,27 @@ fn common_faults(words: [Word], left: [List<Mistake>]) -> Map<List<Char>, List<S
     invariant every seen in words[..index] { common.has(seen.letters) }
     invariant every letters, gaps in common {
       every gap: Size {
-        gaps.has(gap) == is_common_fault(words[..index], left, letters, gap)
+        gaps.has(gap) == is_common_fault(words[..index], after_patterns, letters, gap)
       }
     }
 
-    gaps = left[index].map(mistake => mistake.gap)
+    gaps = after_patterns[index].map(mistake => mistake.gap)
     common.get_or_insert(word.letters, gaps).retain(gap => gaps.has(gap))
   }
 
   common
 }
 
-// What's left is just those of the word's mistakes that its new exception, if any, doesn't fix.
+// Beyond repair are just those of the word's mistakes that its new exception, if any, doesn't fix.
 pub spec fn are_unfixed_by_exceptions(
-  left: [Mistake],
-  found: [Mistake],
+  beyond_repair: [Mistake],
+  after_patterns: [Mistake],
   word: Word,
   new_exceptions: [Word],
 ) -> Bool {
   every mistake: Mistake {
-    left.has(mistake)
-      == (found.has(mistake)
+    beyond_repair.has(mistake)
+      == (after_patterns.has(mistake)
         and not (exception_for(new_exceptions, word.letters) is some(id)
           and new_exceptions[id].breaks.has(mistake.gap) == word.breaks.has(mistake.gap)))
   }
@@ -121,20 +135,20 @@ pub spec fn are_unfixed_by_exceptions(
 pub fn unfixed_by_exceptions(
   new_exceptions: Exceptions,
   words: [Word],
-  take left: List<List<Mistake>>,
+  take by_word: List<List<Mistake>>,
 ) -> List<List<Mistake>> {
-  require left.size == words.size
+  require by_word.size == words.size
 
   claim result.size == words.size
   claim every index, word in words {
-    are_unfixed_by_exceptions(result[index], (old left)[index], word, new_exceptions.words)
+    are_unfixed_by_exceptions(result[index], (old by_word)[index], word, new_exceptions.words)
   }
 
   for index, word in words {
     id = new_exceptions.find(word.letters) else continue
     breaks = new_exceptions.words[id].breaks
-    left[index].retain(mistake => breaks.has(mistake.gap) != word.breaks.has(mistake.gap))
+    by_word[index].retain(mistake => breaks.has(mistake.gap) != word.breaks.has(mistake.gap))
   }
 
-  left
+  by_word
 }

@@ -5,7 +5,7 @@ import ./exception_choice { are_allowed, are_unfixed_by_exceptions, overlook_non
 import ./exceptions { patterns_suffice }
 import ./meaning { allows_break, exception_for }
 import ./mistakes { Mistake }
-import ./outcome { adds_all, are_left, inserts_all, is_settled, leaves_just }
+import ./outcome { adds_all, are_mistakes_of, inserts_all, is_settled, leaves_just }
 import ./safety { is_safe_exception }
 
 // The word has no exception, and its listings agree at every gap that's audited.
@@ -23,10 +23,11 @@ pub spec fn is_open_and_agreed(word: Word, inputs: Inputs) -> Bool {
 proof fn only_correct(
   inputs: Inputs,
   mended: [Pattern],
-  left: [List<Mistake>],
+  after_patterns: [List<Mistake>],
   new_exceptions: [Word],
 ) {
-  require are_left(left, mended, inputs), are_allowed(new_exceptions, inputs, left)
+  require are_mistakes_of(after_patterns, mended, inputs),
+    are_allowed(new_exceptions, inputs, after_patterns)
 
   claim every exception in new_exceptions {
     not patterns_suffice(mended, inputs.margins, exception)
@@ -40,18 +41,19 @@ pub proof fn safe_if_allowed(
   inputs: Inputs,
   by_word: [List<Mistake>],
   new_patterns: [Pattern],
-  left: [List<Mistake>],
+  after_patterns: [List<Mistake>],
   new_exceptions: [Word],
 ) {
   spec patterns = inputs.matcher.patterns
 
-  require is_settled(inputs, by_word, new_patterns, left), are_allowed(new_exceptions, inputs, left)
+  require is_settled(inputs, by_word, new_patterns, after_patterns),
+    are_allowed(new_exceptions, inputs, after_patterns)
 
   claim every exception in new_exceptions { is_safe_exception(exception, patterns, inputs) }
 
   mended = patterns + new_patterns
-  outcome.left_if_settled(inputs, by_word, new_patterns, left, mended)
-  only_correct(inputs, mended, left, new_exceptions)
+  outcome.mistakes_if_settled(inputs, by_word, new_patterns, after_patterns, mended)
+  only_correct(inputs, mended, after_patterns, new_exceptions)
   prove every word in inputs.words {
     every gap in 0..=word.letters.size {
       if inputs.margins.allow(word.letters.size, gap)
@@ -64,18 +66,19 @@ pub proof fn safe_if_allowed(
   }
 }
 
-// The new exceptions were chosen for the mistakes in `left`, and leave those beyond repair.
+// The new exceptions were chosen for the mistakes after the new patterns, and leave those beyond
+// repair.
 pub spec fn is_finished(
   inputs: Inputs,
-  left: [List<Mistake>],
+  after_patterns: [List<Mistake>],
   new_exceptions: [Word],
   beyond_repair: [List<Mistake>],
 ) -> Bool {
-  are_allowed(new_exceptions, inputs, left)
-    and left.size == inputs.words.size
+  are_allowed(new_exceptions, inputs, after_patterns)
+    and after_patterns.size == inputs.words.size
     and beyond_repair.size == inputs.words.size
     and every index, word in inputs.words {
-      are_unfixed_by_exceptions(beyond_repair[index], left[index], word, new_exceptions)
+      are_unfixed_by_exceptions(beyond_repair[index], after_patterns[index], word, new_exceptions)
     }
 }
 
@@ -83,30 +86,30 @@ pub proof fn promised_if_finished(
   inputs: Inputs,
   by_word: [List<Mistake>],
   new_patterns: [Pattern],
-  left: [List<Mistake>],
+  after_patterns: [List<Mistake>],
   new_exceptions: [Word],
   beyond_repair: [List<Mistake>],
 ) {
-  require is_settled(inputs, by_word, new_patterns, left),
-    is_finished(inputs, left, new_exceptions, beyond_repair)
+  require is_settled(inputs, by_word, new_patterns, after_patterns),
+    is_finished(inputs, after_patterns, new_exceptions, beyond_repair)
 
   claim outcome.is_as_promised(inputs, new_patterns, new_exceptions, beyond_repair)
   claim every index, word in inputs.words {
-    if overlook_none(new_exceptions, inputs, left) and is_open_and_agreed(word, inputs) {
+    if overlook_none(new_exceptions, inputs, after_patterns) and is_open_and_agreed(word, inputs) {
       beyond_repair[index].is_empty()
     }
   } by {
-    outcome.left_if_settled(
+    outcome.mistakes_if_settled(
       inputs,
       by_word,
       new_patterns,
-      left,
+      after_patterns,
       inputs.matcher.patterns + new_patterns,
     )
     agreed_word_is_finished(
       inputs,
       inputs.matcher.patterns + new_patterns,
-      left,
+      after_patterns,
       new_exceptions,
       beyond_repair,
       index,
@@ -131,20 +134,21 @@ pub proof fn promised_if_finished(
       }
     }
   } by {
-    outcome.left_if_settled(inputs, by_word, new_patterns, left, mended)
-    after_inserting(inputs, mended, left, new_exceptions, beyond_repair, overrides)
+    outcome.mistakes_if_settled(inputs, by_word, new_patterns, after_patterns, mended)
+    after_inserting(inputs, mended, after_patterns, new_exceptions, beyond_repair, overrides)
   }
 }
 
 proof fn after_inserting(
   inputs: Inputs,
   mended: [Pattern],
-  left: [List<Mistake>],
+  after_patterns: [List<Mistake>],
   new_exceptions: [Word],
   beyond_repair: [List<Mistake>],
   overrides: [Word],
 ) {
-  require are_left(left, mended, inputs), is_finished(inputs, left, new_exceptions, beyond_repair)
+  require are_mistakes_of(after_patterns, mended, inputs),
+    is_finished(inputs, after_patterns, new_exceptions, beyond_repair)
   require inserts_all(overrides, inputs.exceptions.words, new_exceptions)
 
   claim every exception in new_exceptions {
@@ -155,7 +159,7 @@ proof fn after_inserting(
     leaves_just(mended, overrides, inputs, word, beyond_repair[index])
   }
 
-  only_correct(inputs, mended, left, new_exceptions)
+  only_correct(inputs, mended, after_patterns, new_exceptions)
   prove every index, word in inputs.words {
     leaves_just(mended, overrides, inputs, word, beyond_repair[index])
   } by {
@@ -165,7 +169,7 @@ proof fn after_inserting(
       new_exceptions,
       overrides,
       word,
-      left[index],
+      after_patterns[index],
       beyond_repair[index],
     )
   }
@@ -177,16 +181,17 @@ proof fn exceptions_leave_the_unfixed(
   new_exceptions: [Word],
   overrides: [Word],
   word: Word,
-  found: [Mistake],
-  left: [Mistake],
+  after_patterns: [Mistake],
+  beyond_repair: [Mistake],
 ) {
-  require inputs.words.has(word), leaves_just(mended, inputs.exceptions.words, inputs, word, found)
+  require inputs.words.has(word),
+    leaves_just(mended, inputs.exceptions.words, inputs, word, after_patterns)
   require inserts_all(overrides, inputs.exceptions.words, new_exceptions),
     new_exceptions.all_distinct(each => each.letters)
   require every exception in new_exceptions { is_safe_exception(exception, mended, inputs) }
-  require are_unfixed_by_exceptions(left, found, word, new_exceptions)
+  require are_unfixed_by_exceptions(beyond_repair, after_patterns, word, new_exceptions)
 
-  claim leaves_just(mended, overrides, inputs, word, left)
+  claim leaves_just(mended, overrides, inputs, word, beyond_repair)
 
   safety.applies_after_inserting(overrides, inputs.exceptions.words, new_exceptions, word.letters)
 }
@@ -194,14 +199,15 @@ proof fn exceptions_leave_the_unfixed(
 proof fn agreed_word_is_finished(
   inputs: Inputs,
   mended: [Pattern],
-  left: [List<Mistake>],
+  after_patterns: [List<Mistake>],
   new_exceptions: [Word],
   beyond_repair: [List<Mistake>],
   index: Size,
 ) {
-  require are_left(left, mended, inputs), is_finished(inputs, left, new_exceptions, beyond_repair)
+  require are_mistakes_of(after_patterns, mended, inputs),
+    is_finished(inputs, after_patterns, new_exceptions, beyond_repair)
   require index < inputs.words.size, is_open_and_agreed(inputs.words[index], inputs)
-  require overlook_none(new_exceptions, inputs, left)
+  require overlook_none(new_exceptions, inputs, after_patterns)
 
   claim beyond_repair[index].is_empty()
 }

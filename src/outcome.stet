@@ -18,13 +18,13 @@ pub spec fn fixes(new_pattern: Pattern, word: Word, mistake: Mistake) -> Bool {
 
 // What's left is just those of the word's mistakes that no new pattern fixes.
 pub spec fn are_unfixed_by_patterns(
-  left: [Mistake],
+  after_patterns: [Mistake],
   found: [Mistake],
   word: Word,
   new_patterns: [Pattern],
 ) -> Bool {
   every mistake: Mistake {
-    left.has(mistake)
+    after_patterns.has(mistake)
       == (found.has(mistake)
         and not new_patterns.any(new_pattern => fixes(new_pattern, word, mistake)))
   }
@@ -64,17 +64,16 @@ pub spec fn inserts_all(overrides: [Word], exceptions: [Word], new_exceptions: [
     and new_exceptions.all(word => overrides.has(word))
 }
 
-// With these patterns and exceptions, the word has mistakes at just the gaps of those that are
-// left.
+// With these patterns and exceptions, the word has mistakes at just the gaps of those found.
 pub spec fn leaves_just(
   mended: [Pattern],
   overrides: [Word],
   inputs: Inputs,
   word: Word,
-  left: [Mistake],
+  found: [Mistake],
 ) -> Bool {
   every gap in 0..=word.letters.size {
-    left.any(mistake => mistake.gap == gap)
+    found.any(mistake => mistake.gap == gap)
       == (inputs.margins.allow(word.letters.size, gap)
         and gets_break(mended, overrides, word.letters, gap) != word.breaks.has(gap))
   }
@@ -150,52 +149,63 @@ pub spec fn are_all_found(by_word: [List<Mistake>], inputs: Inputs) -> Bool {
     and every index, word in inputs.words { are_found(by_word[index], inputs, word) }
 }
 
-// Each new pattern is safe and has a mistake of its own, and `left` has those that none fixes.
+// Each new pattern is safe and has a mistake of its own, and `after_patterns` has those that none
+// fixes.
 pub spec fn is_settled(
   inputs: Inputs,
   by_word: [List<Mistake>],
   new_patterns: [Pattern],
-  left: [List<Mistake>],
+  after_patterns: [List<Mistake>],
 ) -> Bool {
   are_all_found(by_word, inputs)
-    and left.size == by_word.size
+    and after_patterns.size == by_word.size
     and every new_pattern in new_patterns { safety.is_safe_pattern(new_pattern, inputs) }
     and every new_pattern in new_patterns {
       has_own_mistake(new_pattern, new_patterns, inputs.words, by_word)
     }
     and every index, word in inputs.words {
-      are_unfixed_by_patterns(left[index], by_word[index], word, new_patterns)
+      are_unfixed_by_patterns(after_patterns[index], by_word[index], word, new_patterns)
     }
 }
 
-// With the mended patterns and the old exceptions, each listing has just the mistakes that are
-// left.
-pub spec fn are_left(left: [List<Mistake>], mended: [Pattern], inputs: Inputs) -> Bool {
-  left.size == inputs.words.size and every index, word in inputs.words {
-    leaves_just(mended, inputs.exceptions.words, inputs, word, left[index])
-      and left[index].all(mistake => inputs.margins.allow(word.letters.size, mistake.gap))
+// With the mended patterns and the old exceptions, each listing has just these mistakes.
+pub spec fn are_mistakes_of(
+  after_patterns: [List<Mistake>],
+  mended: [Pattern],
+  inputs: Inputs,
+) -> Bool {
+  after_patterns.size == inputs.words.size and every index, word in inputs.words {
+    leaves_just(mended, inputs.exceptions.words, inputs, word, after_patterns[index])
+      and after_patterns[index].all(mistake => inputs.margins.allow(word.letters.size, mistake.gap))
   }
 }
 
-pub proof fn left_if_settled(
+pub proof fn mistakes_if_settled(
   inputs: Inputs,
   by_word: [List<Mistake>],
   new_patterns: [Pattern],
-  left: [List<Mistake>],
+  after_patterns: [List<Mistake>],
   mended: [Pattern],
 ) {
-  require is_settled(inputs, by_word, new_patterns, left),
+  require is_settled(inputs, by_word, new_patterns, after_patterns),
     adds_all(mended, inputs.matcher.patterns, new_patterns)
 
-  claim are_left(left, mended, inputs)
+  claim are_mistakes_of(after_patterns, mended, inputs)
   claim every new_pattern in new_patterns {
     inputs.words.any(word => wins_outright(new_pattern, mended, word, inputs.margins))
   }
 
   prove every index, word in inputs.words {
-    leaves_just(mended, inputs.exceptions.words, inputs, word, left[index])
+    leaves_just(mended, inputs.exceptions.words, inputs, word, after_patterns[index])
   } by {
-    patterns_leave_the_unfixed(inputs, new_patterns, mended, word, by_word[index], left[index])
+    patterns_leave_the_unfixed(
+      inputs,
+      new_patterns,
+      mended,
+      word,
+      by_word[index],
+      after_patterns[index],
+    )
   }
 }
 
@@ -205,15 +215,16 @@ proof fn patterns_leave_the_unfixed(
   mended: [Pattern],
   word: Word,
   found: [Mistake],
-  left: [Mistake],
+  after_patterns: [Mistake],
 ) {
   require adds_all(mended, inputs.matcher.patterns, new_patterns)
-  require are_found(found, inputs, word), are_unfixed_by_patterns(left, found, word, new_patterns)
+  require are_found(found, inputs, word),
+    are_unfixed_by_patterns(after_patterns, found, word, new_patterns)
   require every new_pattern in new_patterns {
     safety.is_safe_in(new_pattern, inputs.matcher.patterns, word, inputs.margins)
   }
 
-  claim leaves_just(mended, inputs.exceptions.words, inputs, word, left)
+  claim leaves_just(mended, inputs.exceptions.words, inputs, word, after_patterns)
 
   patterns = inputs.matcher.patterns
   prove every mistake in found {

@@ -62,21 +62,23 @@ pub fn plan(inputs: Inputs, findings: Findings, adds_exceptions: Bool) -> Plan {
   claim pattern_choice.are_new(result.patterns, inputs.matcher.patterns)
 
   chosen = choose_patterns(inputs, findings)
-  new_patterns = most_fixes_first(needed(chosen, inputs.words, findings.mistakes))
-  left = unfixed_by_patterns(Matcher(patterns_of(new_patterns)), inputs.words, findings.mistakes)
-  exceptions = if adds_exceptions { choose_exceptions(inputs, left) } else { [] }
-  spec unfinished = left
-  beyond_repair = unfixed_by_exceptions(Exceptions(exceptions), inputs.words, left)
+  patterns = most_fixes_first(needed(chosen, inputs.words, findings.mistakes))
+  unfixed = unfixed_by_patterns(Matcher(patterns_of(patterns)), inputs.words, findings.mistakes)
+  exceptions = if adds_exceptions { choose_exceptions(inputs, unfixed) } else { [] }
 
-  spec patterns = patterns_of(new_patterns)
+  // The next call takes the list, to save copying it, but the proofs still need what it held.
+  spec after_patterns = unfixed
+  beyond_repair = unfixed_by_exceptions(Exceptions(exceptions), inputs.words, unfixed)
+
+  spec new_patterns = patterns_of(patterns)
   proof exception_outcome.safe_if_allowed(
-    inputs, findings.mistakes, patterns, unfinished, exceptions,
+    inputs, findings.mistakes, new_patterns, after_patterns, exceptions,
   )
-  proof safety.harmless_if_safe(patterns, exceptions, inputs, findings)
+  proof safety.harmless_if_safe(new_patterns, exceptions, inputs, findings)
   proof exception_outcome.promised_if_finished(
-    inputs, findings.mistakes, patterns, unfinished, exceptions, beyond_repair,
+    inputs, findings.mistakes, new_patterns, after_patterns, exceptions, beyond_repair,
   )
-  Plan { patterns: new_patterns, exceptions, beyond_repair }
+  Plan { patterns, exceptions, beyond_repair }
 }
 
 pub proof fn exceptions_change_no_pattern(inputs: Inputs, findings: Findings) {
@@ -178,4 +180,4 @@ fn unfixed_by_patterns(
   })
 }
 
-pub fn Plan.correct_word_count(self) -> Int { @beyond_repair.count(left => left.is_empty()) }
+pub fn Plan.correct_word_count(self) -> Int { @beyond_repair.count(found => found.is_empty()) }

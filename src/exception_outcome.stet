@@ -82,6 +82,8 @@ pub spec fn is_finished(
     }
 }
 
+// The first claim follows from `mistakes_if_settled` and `after_inserting`, which their `about`
+// lines apply to each way of adding the repairs.
 pub proof fn promised_if_finished(
   inputs: Inputs,
   by_word: [List<Mistake>],
@@ -90,6 +92,8 @@ pub proof fn promised_if_finished(
   new_exceptions: [Word],
   beyond_repair: [List<Mistake>],
 ) {
+  spec mended = inputs.matcher.patterns + new_patterns
+
   require is_settled(inputs, by_word, new_patterns, after_patterns),
     is_finished(inputs, after_patterns, new_exceptions, beyond_repair)
 
@@ -99,43 +103,8 @@ pub proof fn promised_if_finished(
       beyond_repair[index].is_empty()
     }
   } by {
-    outcome.mistakes_if_settled(
-      inputs,
-      by_word,
-      new_patterns,
-      after_patterns,
-      inputs.matcher.patterns + new_patterns,
-    )
-    agreed_word_is_finished(
-      inputs,
-      inputs.matcher.patterns + new_patterns,
-      after_patterns,
-      new_exceptions,
-      beyond_repair,
-      index,
-    )
-  }
-
-  prove every mended: List<Pattern> {
-    every overrides: List<Word> {
-      if adds_all(mended, inputs.matcher.patterns, new_patterns)
-          and inserts_all(overrides, inputs.exceptions.words, new_exceptions) {
-        every index, word in inputs.words {
-          leaves_just(mended, overrides, inputs, word, beyond_repair[index])
-        }
-          and every new_pattern in new_patterns {
-            inputs.words.any(
-              word => outcome.wins_outright(new_pattern, mended, word, inputs.margins)
-            )
-          }
-          and every exception in new_exceptions {
-            outcome.is_needed(exception, mended, overrides, inputs.margins)
-          }
-      }
-    }
-  } by {
     outcome.mistakes_if_settled(inputs, by_word, new_patterns, after_patterns, mended)
-    after_inserting(inputs, mended, after_patterns, new_exceptions, beyond_repair, overrides)
+    agreed_word_is_finished(inputs, mended, after_patterns, new_exceptions, beyond_repair, index)
   }
 }
 
@@ -147,6 +116,10 @@ proof fn after_inserting(
   beyond_repair: [List<Mistake>],
   overrides: [Word],
 ) {
+  about are_mistakes_of(after_patterns, mended, inputs),
+    is_finished(inputs, after_patterns, new_exceptions, beyond_repair),
+    inserts_all(overrides, inputs.exceptions.words, new_exceptions)
+
   require are_mistakes_of(after_patterns, mended, inputs),
     is_finished(inputs, after_patterns, new_exceptions, beyond_repair)
   require inserts_all(overrides, inputs.exceptions.words, new_exceptions)

@@ -187,6 +187,9 @@ pub proof fn mistakes_if_settled(
   after_patterns: [List<Mistake>],
   mended: [Pattern],
 ) {
+  about is_settled(inputs, by_word, new_patterns, after_patterns),
+    adds_all(mended, inputs.matcher.patterns, new_patterns)
+
   require is_settled(inputs, by_word, new_patterns, after_patterns),
     adds_all(mended, inputs.matcher.patterns, new_patterns)
 

@@ -90,21 +90,16 @@ pub spec fn has_right_needs(inputs: Inputs, findings: Findings) -> Bool {
   }
 }
 
+// This follows from `word_breaks_alike`, which its `about` line applies to each word and each Kept.
 pub proof fn unchanged_if_protected(inputs: Inputs, findings: Findings) {
   require has_right_needs(inputs, findings), protects_all(inputs, findings)
 
   claim changes_no_break(inputs, findings)
-
-  prove every kept: Kept {
-    every word in inputs.words + inputs.exceptions.words {
-      if kept.follows(inputs, findings) { kept.breaks_alike(inputs, word) }
-    }
-  } by {
-    word_breaks_alike(inputs, findings, kept, word)
-  }
 }
 
 pub proof fn word_breaks_alike(inputs: Inputs, findings: Findings, kept: Kept, word: Word) {
+  about kept.follows(inputs, findings), kept.breaks_alike(inputs, word)
+
   require has_right_needs(inputs, findings), is_protected(inputs, findings, word)
   require kept.follows(inputs, findings)
 

@@ -104,6 +104,8 @@ pub spec fn stays_correct(
   }
 }
 
+// This follows from `word_stays_correct` and `inserting_spoils_nothing`, which their `about` lines
+// apply to each trusted word and each way of editing the files.
 pub proof fn harmless_if_safe(
   new_patterns: [Pattern],
   new_exceptions: [Word],
@@ -117,24 +119,6 @@ pub proof fn harmless_if_safe(
   }
 
   claim spoil_nothing(new_patterns, new_exceptions, inputs, findings)
-
-  prove every kept: Kept {
-    every mended: List<Pattern> {
-      every overrides: List<Word> {
-        every word: Word {
-          if kept.follows(inputs, findings)
-              and adds_some(mended, kept.patterns, new_patterns)
-              and inserts_some(overrides, kept.exceptions, new_exceptions)
-              and is_trusted(inputs, word) {
-            stays_correct(word, inputs, mended, overrides)
-          }
-        }
-      }
-    }
-  } by {
-    word_stays_correct(new_patterns, inputs, findings, kept, mended, word)
-    inserting_spoils_nothing(inputs, mended, kept.exceptions, new_exceptions, overrides, word)
-  }
 }
 
 proof fn inserting_spoils_nothing(
@@ -145,6 +129,9 @@ proof fn inserting_spoils_nothing(
   overrides: [Word],
   word: Word,
 ) {
+  about inserts_some(overrides, kept, new_exceptions),
+    stays_correct(word, inputs, mended, overrides)
+
   require is_trusted(inputs, word), stays_correct(word, inputs, mended, kept)
   require inserts_some(overrides, kept, new_exceptions)
   require every exception in new_exceptions {
@@ -192,6 +179,10 @@ proof fn word_stays_correct(
   mended: [Pattern],
   word: Word,
 ) {
+  about kept.follows(inputs, findings),
+    adds_some(mended, kept.patterns, new_patterns),
+    is_trusted(inputs, word)
+
   require pruning.has_right_needs(inputs, findings), pruning.is_protected(inputs, findings, word)
   require kept.follows(inputs, findings), adds_some(mended, kept.patterns, new_patterns)
   require every new_pattern in new_patterns {

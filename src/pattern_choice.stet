@@ -14,12 +14,16 @@ pub fn patterns_of(new_patterns: [NewPattern]) -> List<Pattern> {
   new_patterns.map(choice => choice.pattern)
 }
 
-// No new pattern has the letters and dots of an original pattern, or of another new one.
-pub spec fn are_new(new_patterns: [NewPattern], patterns: [Pattern]) -> Bool {
+// No two have the same letters and dots.
+pub spec fn are_distinct(new_patterns: [NewPattern]) -> Bool {
   new_patterns.all_distinct(choice => fragment_of(choice.pattern))
-    and every choice in new_patterns {
-      patterns.all(pattern => fragment_of(pattern) != fragment_of(choice.pattern))
-    }
+}
+
+// They're distinct, and none has the letters and dots of an original pattern.
+pub spec fn are_new(new_patterns: [NewPattern], patterns: [Pattern]) -> Bool {
+  are_distinct(new_patterns) and every choice in new_patterns {
+    patterns.all(pattern => fragment_of(pattern) != fragment_of(choice.pattern))
+  }
 }
 
 // No pattern can change what an exception does.

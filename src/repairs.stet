@@ -1,6 +1,5 @@
 // Settles which repairs are made, and which mistakes they leave.
 import ./audit { Findings, Inputs }
-import ./candidates { fragment_of }
 import ./entries { Pattern, Word }
 import ./exception_choice { choose_exceptions, unfixed_by_exceptions }
 import ./exception_outcome
@@ -9,7 +8,7 @@ import ./matcher { Matcher }
 import ./meaning
 import ./mistakes { Mistake }
 import ./outcome { fixes }
-import ./pattern_choice { NewPattern, choose_patterns, patterns_of }
+import ./pattern_choice { NewPattern, are_distinct, choose_patterns, patterns_of }
 import ./pruning
 import ./safety
 import ./ties { Tie }
@@ -85,10 +84,6 @@ pub proof fn exceptions_change_no_pattern(inputs: Inputs, findings: Findings) {
   require can_rely_on(findings, inputs)
 
   claim plan(inputs, findings, true).patterns == plan(inputs, findings, false).patterns
-}
-
-spec fn are_distinct(new_patterns: [NewPattern]) -> Bool {
-  new_patterns.all_distinct(choice => fragment_of(choice.pattern))
 }
 
 fn most_fixes_first(new_patterns: [NewPattern]) -> List<NewPattern> {

@@ -17,16 +17,24 @@ pub spec fn changes_no_break(inputs: Inputs, findings: Findings) -> Bool {
   }
 }
 
-// Any of the redundant patterns were removed. Of the needless exceptions none went, or all did, or
-// some did as the README advises.
+// Any of the redundant patterns were removed. Of the needless exceptions all went, or some or none
+// did, as the README advises.
 pub spec fn Kept.follows(self, inputs: Inputs, findings: Findings) -> Bool {
   keeps_patterns(inputs.matcher.patterns, findings.is_redundant, @patterns)
-    and (@exceptions == inputs.exceptions.words
-      or @has_just_needed_exceptions(inputs, findings)
-      or any is_deleted: List<Bool> {
-        is_advised(findings.needs, is_deleted)
-          and @exceptions == remaining(inputs.exceptions.words, is_deleted)
-      })
+    and (@has_just_needed_exceptions(inputs, findings) or any is_deleted: List<Bool> {
+      is_advised(findings.needs, is_deleted)
+        and @exceptions == remaining(inputs.exceptions.words, is_deleted)
+    })
+}
+
+// So each claim about a Kept holds too if the exceptions are left alone.
+pub proof fn exceptions_may_all_stay(kept: Kept, inputs: Inputs, findings: Findings) {
+  require keeps_patterns(inputs.matcher.patterns, findings.is_redundant, kept.patterns)
+  require kept.exceptions == inputs.exceptions.words
+
+  claim kept.follows(inputs, findings)
+
+  prove is_advised(findings.needs, []) and kept.exceptions == remaining(kept.exceptions, [])
 }
 
 // Only needless exceptions are deleted, and none without those that it replaced, which would

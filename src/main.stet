@@ -1,9 +1,9 @@
 // The command: reads the files, runs the audit, saves any repairs and prints the report.
 import cli
 import io
-import system
 import ./audit { Findings, Inputs }
 import ./exceptions { Exceptions }
+import ./failures { stop }
 import ./margins { Margin, Margins }
 import ./matcher { Matcher }
 import ./repairs { Plan }
@@ -11,9 +11,6 @@ import ./report
 import ./source
 
 const exit_mistakes_found: u8 = 1
-const exit_bad_input: u8 = 2
-const exit_output_lost: u8 = 3
-const exit_closed_pipe: u8 = 141  // what a shell shows for SIGPIPE
 
 // Audits hyphenation patterns against a list of correctly hyphenated words.
 data Options {
@@ -89,10 +86,6 @@ fn save_repairs(path: Path, inputs: Inputs, findings: Findings, adds_exceptions:
   plan = repairs.plan(inputs, findings, adds_exceptions)
   io.save_new(path, repaired_text(inputs, plan))
   plan
-}
-
-fn refuse(message: Str) -> u8 {
-  io.report(exit_bad_input, "hyphaudit: {system.unquoted_line(message)}")
 }
 
 fn main() -> u8 {
@@ -172,15 +165,13 @@ fn main() -> u8 {
   }
 
   options = cli.read<Options>("hyphaudit") catch e { return cli.report(e) }
-  if options.add_exceptions and options.repair is none {
-    return refuse("--add-exceptions needs --repair")
-  }
+  if options.add_exceptions and options.repair is none { return stop(:lacks_repair) }
 
   inputs = read_inputs(options) catch failure {
     return match failure {
-      io.Error(e) => refuse(e.unquoted())
-      source.SyntaxError(e) => refuse("{e.place}: {e.token}: {e.reason}")
-      NoWords(_) => refuse("{options.words.text()}: the word list has no words")
+      io.Error(e) => stop(:unreadable(e))
+      source.SyntaxError(e) => stop(:malformed(e))
+      NoWords(_) => stop(:no_words(options.words.text()))
     }
   }
 
@@ -190,15 +181,12 @@ fn main() -> u8 {
   var plan: Plan? = none
   if options.repair is some(file) {
     plan = save_repairs(file.path(), inputs, findings, options.add_exceptions) catch e {
-      if e.reason is :exists { return refuse("{file.text()}: already exists") }
-      message = "{file.text()}: couldn't be written: {e.reason}"
-      return io.report(exit_output_lost, "hyphaudit: {system.unquoted_line(message)}")
+      return stop(:not_saved(file.text(), e.reason))
     }
   }
 
   io.write_stdout(report.text(inputs, findings, plan)) catch e {
-    if e.reason is :closed { return exit_closed_pipe }
-    return io.report(exit_output_lost, "hyphaudit: the report couldn't be written: {e.reason}")
+    return stop(:report_lost(e.reason))
   }
 
   if findings.faulty_word_count() > 0 { exit_mistakes_found } else { 0 }

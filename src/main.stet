@@ -89,8 +89,7 @@ fn save_repairs(path: Path, inputs: Inputs, findings: Findings, adds_exceptions:
 }
 
 fn main() -> u8 {
-  // What's audited has each digit, dot and hyphen where it was written.
-  claim before audit.run(audited) { audited.is_as_written() }
+  // Input
 
   // The inputs are read unless the command line is refused, as --add-exceptions is
   // without --repair.
@@ -106,8 +105,53 @@ fn main() -> u8 {
     }
   }
 
-  // The exit code says whether every listed word is hyphenated correctly, unless the repaired
-  // file isn't saved or the report is lost.
+  // Bad input gets exit code 2, and no report.
+  claim if read_inputs failed _ {
+    result == 2 and Console.print never called and io.write_stdout never called
+  }
+
+  // What's audited has each digit, dot and hyphen where it was written.
+  claim before audit.run(audited) { audited.is_as_written() }
+
+  // Saving
+
+  // No existing file is changed, and a new one is saved only for --repair, and for good input.
+  claim never uses files except [files.read, io.save_new]
+  claim before io.save_new(_, _, _) {
+    any read_inputs(given) returned _ { given.repair is not none }
+  }
+
+  // What's saved is this audit's repairs, with new exceptions just if they were asked for.
+  claim before save_repairs(_, audited, found, _) {
+    read_inputs returned audited and audit.run returned found
+  }
+
+  claim before save_repairs(_, _, _, adds_exceptions) {
+    any read_inputs(given) returned _ { adds_exceptions == given.add_exceptions }
+  }
+
+  // The report
+
+  // With --repair, a report is printed only once the repairs are saved.
+  claim before io.write_stdout(_) {
+    any read_inputs(given) returned _ { given.repair is none or save_repairs returned _ }
+  }
+
+  // An audit ends with 0 or 1 only if its whole report was written, with any repairs.
+  claim after read_inputs(_) returned audited {
+    result > 1 or save_repairs called or any audit.run(_) returned found {
+      io.write_stdout(report.text(audited, found, none).bytes) returned _
+    }
+  }
+
+  claim after save_repairs(_, audited, found, _) returned planned {
+    result > 1 or io.write_stdout(report.text(audited, found, planned).bytes) returned _
+  }
+
+  // Exit codes, once the input is accepted
+
+  // The code says whether every listed word is hyphenated correctly, unless the repaired file isn't
+  // saved or the report is lost.
   claim after read_inputs(_) returned audited {
     is_correct = audited.words.all(word => audited.hyphenates_correctly(word))
     if save_repairs failed _ {
@@ -119,49 +163,14 @@ fn main() -> u8 {
     }
   }
 
+  // It's 2 if the repaired file exists, and 3 if it can't be written.
+  claim after save_repairs(_, _, _, _) failed io.Error(e) {
+    result == (if e.reason is :exists { 2 } else { 3 })
+  }
+
   // Nothing passes unless there was a word to audit, and every word was found to be correct.
   claim result != 0 or cli.read failed _ or any audit.run(audited) returned _ {
     audited.words.size > 0 and audited.words.all(word => audited.hyphenates_correctly(word))
-  }
-
-  // An audit ends with 0 or 1 only if its whole report was written.
-  claim after read_inputs(_) returned audited {
-    result > 1 or save_repairs called or any audit.run(_) returned found {
-      io.write_stdout(report.text(audited, found, none).bytes) returned _
-    }
-  }
-
-  claim after save_repairs(_, audited, found, _) returned planned {
-    result > 1 or io.write_stdout(report.text(audited, found, planned).bytes) returned _
-  }
-
-  // Bad input gets no report.
-  claim if read_inputs failed _ {
-    result == 2 and Console.print never called and io.write_stdout never called
-  }
-
-  // No existing file is changed, and a new one is saved only for --repair, and for good input.
-  claim never uses files except [files.read, io.save_new]
-  claim before io.save_new(_, _, _) {
-    any read_inputs(given) returned _ { given.repair is not none }
-  }
-
-  // With --repair, a report is printed only once this audit's repairs are saved.
-  claim before save_repairs(_, audited, found, _) {
-    read_inputs returned audited and audit.run returned found
-  }
-
-  claim before save_repairs(_, _, _, adds_exceptions) {
-    any read_inputs(given) returned _ { adds_exceptions == given.add_exceptions }
-  }
-
-  claim before io.write_stdout(_) {
-    any read_inputs(given) returned _ { given.repair is none or save_repairs returned _ }
-  }
-
-  // The code is 2 if the file exists, and 3 if it can't be written.
-  claim after save_repairs(_, _, _, _) failed io.Error(e) {
-    result == (if e.reason is :exists { 2 } else { 3 })
   }
 
   options = cli.read<Options>("hyphaudit") catch e { return cli.report(e) }

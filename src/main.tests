@@ -6,13 +6,16 @@ import ./model_report
 import ./samples { Sample, Stubborn }
 import ./typesetter { Typesetter }
 
-// Runs a test's commands with the patterns in the file p, and the words in w.
-fn with_files(patterns: Str, words: Str, scene: fn()) {
-  scenarios.run(main, autostart: false, files: [("p", patterns), ("w", words)], scene)
+// The name and the contents of each file that a test begins with.
+type Files = [(Str, [u8])]
+
+// Runs a test's commands. By custom p has the patterns, w the words and e the exceptions.
+fn with_files(files: Files, scene: fn()) {
+  scenarios.run(main, autostart: false, files: files, scene)
 }
 
 test "correct patterns get just the summary, and exit with 0" with scenarios {
-  with_files("a1b", "ta-ble", () => {
+  with_files([("p", "a1b"), ("w", "ta-ble")], () => {
     expect run_command("p w") == CommandResult {
       stdout: "1 of 1 word hyphenated correctly, with 1 pattern and 0 exceptions.\n",
     }
@@ -44,16 +47,15 @@ test "mistakes are blamed, the worst pattern comes first, and the exit code is 1
     0 of 2 words hyphenated correctly, with 4 patterns and 0 exceptions.
 
     """
-  with_files("a2b\nb1l\n1le\n1ta\n", "{first}\nap-ple\n", () => {
+  with_files([("p", "a2b\nb1l\n1le\n1ta\n"), ("w", "{first}\nap-ple\n")], () => {
     expect run_command("p w") == CommandResult { exit_code: 1, stdout }
   })
 }
 
 test "the exception file overrides the exceptions in the pattern file" with scenarios {
-  with_files(`\patterns{a1} \hyphenation{ab-c}`, "ab-c", () => {
+  with_files([("p", `\patterns{a1} \hyphenation{ab-c}`), ("w", "ab-c"), ("e", "abc")], () => {
     expect run_command("p w").exit_code == 0
 
-    write_file("e", "abc")
     run = run_command("p w e")
     expect run.exit_code == 1
     expect run.stdout.contains("w:1: ab-c  at ab|c, from the exception abc (e:1)\n")
@@ -70,8 +72,7 @@ test "needless exceptions are listed with their reasons, and aren't mistakes" wi
     1 of 1 word hyphenated correctly, with 1 pattern and 3 exceptions.
 
     """
-  with_files("a1b", "ta-ble", () => {
-    write_file("e", "tab-le\nta-ble\ncrab")
+  with_files([("p", "a1b"), ("w", "ta-ble"), ("e", "tab-le\nta-ble\ncrab")], () => {
     expect run_command("p w e") == CommandResult { stdout }
   })
 }
@@ -89,10 +90,13 @@ test "each of the three reasons for a needless exception has its own words" with
     1 of 1 word hyphenated correctly, with 2 patterns and 4 exceptions.
 
     """
-  with_files("a1b\no1j\n", "ta-ble\n", () => {
-    write_file("e", "tab-le\nta-ble\npro-ject\npa-per\n")
-    expect run_command("p w e") == CommandResult { stdout }
-  })
+  files: Files = [
+    ("p", "a1b\no1j\n"),
+    ("w", "ta-ble\n"),
+    ("e", "tab-le\nta-ble\npro-ject\npa-per\n"),
+  ]
+
+  with_files(files, () => { expect run_command("p w e") == CommandResult { stdout } })
 }
 
 test "untested patterns are listed, and an exception's word doesn't test one" with scenarios {
@@ -104,8 +108,7 @@ test "untested patterns are listed, and an exception's word doesn't test one" wi
     1 of 1 word hyphenated correctly, with 3 patterns and 1 exception.
 
     """
-  with_files("a1b\nx1y\n1ta", "ta-ble", () => {
-    write_file("e", "xy")
+  with_files([("p", "a1b\nx1y\n1ta"), ("w", "ta-ble"), ("e", "xy")], () => {
     expect run_command("p w e") == CommandResult { stdout }
   })
 }
@@ -119,23 +122,21 @@ test "a redundant pattern is shown with one that outdoes it and stays" with scen
     1 of 1 word hyphenated correctly, with 3 patterns and 0 exceptions.
 
     """
-  with_files("a2\na3b\n3bl", "ta-ble", () => {
+  with_files([("p", "a2\na3b\n3bl"), ("w", "ta-ble")], () => {
     expect run_command("p w") == CommandResult { stdout }
   })
 }
 
 test "an example is from the first word that tests the pattern, outside the margins"
     with scenarios {
-  with_files("a1\na2b", "abc abab cab", () => {
+  with_files([("p", "a1\na2b"), ("w", "abc abab cab")], () => {
     line = "p:1: a1  always overruled or tied, as at aba|b by 2 from a2b (p:2)\n"
     expect run_command("p w --left-min 2").stdout.contains(line)
   })
 }
 
 test "a pattern isn't redundant if it's what makes an exception needless" with scenarios {
-  with_files("a1 a2b", "ab", () => {
-    write_file("needless", "a-c")
-    write_file("needed", "ac")
+  with_files([("p", "a1 a2b"), ("w", "ab"), ("needless", "a-c"), ("needed", "ac")], () => {
     expect run_command("p w needless").stdout.contains("Needless exceptions (1)")
     expect not run_command("p w needless").stdout.contains("Redundant")
     expect run_command("p w needed").stdout.contains("Redundant patterns (1)")
@@ -143,8 +144,7 @@ test "a pattern isn't redundant if it's what makes an exception needless" with s
 }
 
 test "a needless exception for an unlisted word is to be moved to the list" with scenarios {
-  with_files(".a1a1a .a1", "aaa", () => {
-    write_file("e", "a-a")
+  with_files([("p", ".a1a1a .a1"), ("w", "aaa"), ("e", "a-a")], () => {
     advice = "e:1: a-a  the patterns give the same breaks; move it to the word list\n"
     expect run_command("p w e").stdout.contains(advice)
 
@@ -154,7 +154,7 @@ test "a needless exception for an unlisted word is to be moved to the list" with
 }
 
 test "each margin hides the gaps at its own end" with scenarios {
-  with_files("a1", "abc", () => {
+  with_files([("p", "a1"), ("w", "abc")], () => {
     expect run_command("p w --left-min 2").exit_code == 0
     expect run_command("p w --right-min 2").exit_code == 1
     expect run_command("p w --right-min 9223372036854775807").exit_code == 0
@@ -170,7 +170,7 @@ test "margins that leave no gap make every word correct" with scenarios {
     1 of 1 word hyphenated correctly, with 1 pattern and 0 exceptions.
 
     """
-  with_files("b1l\n", "ta-ble\n", () => {
+  with_files([("p", "b1l\n"), ("w", "ta-ble\n")], () => {
     expect run_command("p w --left-min 23") == CommandResult { stdout }
   })
 }
@@ -187,7 +187,7 @@ test "a pattern in another encoding is untested, and makes no pattern redundant"
     1 of 1 word hyphenated correctly, with 2 patterns and 0 exceptions.
 
     """
-  with_files("{oxia}1\n{tonos}1\n", "γ{tonos}-λα\n", () => {
+  with_files([("p", "{oxia}1\n{tonos}1\n"), ("w", "γ{tonos}-λα\n")], () => {
     expect run_command("p w") == CommandResult { stdout }
   })
 }
@@ -200,7 +200,7 @@ test "a pattern ties only with one in its own encoding, which the example keeps"
     2 of 2 words hyphenated correctly, with 3 patterns and 0 exceptions.
 
     """
-  with_files("{tonos}1\n{oxia}1\n{oxia}1\n", "γ{tonos}-λα\nγ{oxia}-τα\n", () => {
+  with_files([("p", "{tonos}1\n{oxia}1\n{oxia}1\n"), ("w", "γ{tonos}-λα\nγ{oxia}-τα\n")], () => {
     expect run_command("p w") == CommandResult { stdout }
   })
 }
@@ -216,8 +216,8 @@ test "an exception neither applies to nor replaces a word in another encoding" w
     1 of 2 words hyphenated correctly, with 0 patterns and 2 exceptions.
 
     """
-  with_files("", "γ{tonos}-λα\nγ{oxia}-λα\n", () => {
-    write_file("e", "γ{tonos}-λα\nγ{oxia}λ-α\n")
+  files: Files = [("p", ""), ("w", "γ{tonos}-λα\nγ{oxia}-λα\n"), ("e", "γ{tonos}-λα\nγ{oxia}λ-α\n")]
+  with_files(files, () => {
     expect run_command("p w e") == CommandResult { exit_code: 1, stdout }
   })
 }
@@ -232,13 +232,13 @@ test "a combining mark has a gap before it, and a pattern can match it" with sce
     1 of 1 word hyphenated correctly, with 3 patterns and 0 exceptions.
 
     """
-  with_files("e1\n2{acute}\n{acute}1\n", "e{acute}-te{acute}\n", () => {
+  with_files([("p", "e1\n2{acute}\n{acute}1\n"), ("w", "e{acute}-te{acute}\n")], () => {
     expect run_command("p w") == CommandResult { stdout }
   })
 }
 
 test "a combining mark counts towards a margin" with scenarios {
-  with_files("{acute}1t\n", "e{acute}-tat\n\u{e9}tat\n", () => {
+  with_files([("p", "{acute}1t\n"), ("w", "e{acute}-tat\n\u{e9}tat\n")], () => {
     expect run_command("p w --left-min 2 --right-min 2") == CommandResult {
       stdout: "2 of 2 words hyphenated correctly, with 1 pattern and 0 exceptions.\n",
     }
@@ -253,7 +253,7 @@ test "a capital matches its small letter, but only in the same encoding" with sc
     1 of 2 words hyphenated correctly, with 1 pattern and 0 exceptions.
 
     """
-  with_files("\u{e9}1t\n", "\u{c9}-T\u{c9}\nE{acute}-TE{acute}\n", () => {
+  with_files([("p", "\u{e9}1t\n"), ("w", "\u{c9}-T\u{c9}\nE{acute}-TE{acute}\n")], () => {
     expect run_command("p w") == CommandResult { exit_code: 1, stdout }
   })
 }
@@ -261,8 +261,13 @@ test "a capital matches its small letter, but only in the same encoding" with sc
 test "the whole report and the exit code are the model's" (sample: Sample) with scenarios {
   language = sample.language()
   model = model_report.Audit { language, words: sample.word_list() }
-  with_files(language.patterns.join("\n"), model.words.join("\n"), () => {
-    write_file("e", language.exceptions.join("\n"))
+  files: Files = [
+    ("p", language.patterns.join("\n")),
+    ("w", model.words.join("\n")),
+    ("e", language.exceptions.join("\n")),
+  ]
+
+  with_files(files, () => {
     run = run_command("p w e --left-min {sample.left} --right-min {sample.right}")
     if model.words.is_empty() {
       expect run == refusal("w: the word list has no words")
@@ -282,8 +287,7 @@ fn refusal(message: Str) -> CommandResult {
 }
 
 test "bad input gets a message, no report and exit code 2" with scenarios {
-  with_files("a1b", "a-b\nc--d", () => {
-    write_file("latin1", [u8(0xe9)])
+  with_files([("p", "a1b"), ("w", "a-b\nc--d"), ("latin1", [u8(0xe9)])], () => {
     expect run_command("p w") == refusal("w:2: c--d: a hyphen has to be between two letters")
     expect run_command("x w") == refusal("x: no such file or folder")
     expect run_command("p latin1") == refusal("latin1: it isn't UTF-8 text")
@@ -292,13 +296,13 @@ test "bad input gets a message, no report and exit code 2" with scenarios {
 }
 
 test "an empty word list is refused" with scenarios {
-  with_files("a1b\n", "", () => {
+  with_files([("p", "a1b\n"), ("w", "")], () => {
     expect run_command("p w") == refusal("w: the word list has no words")
   })
 }
 
 test "a word after the end of the list is refused, and not left out of the audit" with scenarios {
-  with_files("b1l\n", "pub-lic\n\\endinput\nta-ble\n", () => {
+  with_files([("p", "b1l\n"), ("w", "pub-lic\n\\endinput\nta-ble\n")], () => {
     expect run_command("p w {each("", "--repair new")}")
       == refusal(`w:3: ta-ble: a word list can't go on after \endinput`)
     expect read_file("new") is none
@@ -308,8 +312,13 @@ test "a word after the end of the list is refused, and not left out of the audit
 test "comments may follow the end of the list, and anything that of the other files"
     with scenarios {
   patterns = "b1l % rule #1\n\\endinput\n# not read\n"
-  with_files(patterns, "pub-lic\npro-ject\n\\endinput % the end\n\n% ta-ble\n", () => {
-    write_file("e", "pro-ject\n\\endinput\npu-blic\n")
+  files: Files = [
+    ("p", patterns),
+    ("w", "pub-lic\npro-ject\n\\endinput % the end\n\n% ta-ble\n"),
+    ("e", "pro-ject\n\\endinput\npu-blic\n"),
+  ]
+
+  with_files(files, () => {
     expect run_command("p w e") == CommandResult {
       stdout: "2 of 2 words hyphenated correctly, with 1 pattern and 1 exception.\n",
     }
@@ -318,8 +327,7 @@ test "comments may follow the end of the list, and anything that of the other fi
 
 test "a list that ends before its first word is refused, though there are exceptions"
     with scenarios {
-  with_files("a1b\n", "% the list\n\\endinput\nta-ble\n", () => {
-    write_file("e", "ta-ble\n")
+  with_files([("p", "a1b\n"), ("w", "% the list\n\\endinput\nta-ble\n"), ("e", "ta-ble\n")], () => {
     expect run_command("p w e") == refusal(`w:3: ta-ble: a word list can't go on after \endinput`)
 
     write_file("w", "% the list\n\\endinput\n")
@@ -331,7 +339,7 @@ test "a list is called empty just when it has no words, however it's laid out" w
   lead = each("", "\u{feff}", " \r\n\t", "% a-b\n", "% a-b\u{2028}a-b\r", `\hyphenation{}`)
   word = each("", "a-b")
   end = each("", "% a-b", `\endinput % a-b`, `\endinput a-b`)
-  with_files(`a1b \hyphenation{a-b}`, "{lead}{word}{end}", () => {
+  with_files([("p", `a1b \hyphenation{a-b}`), ("w", "{lead}{word}{end}")], () => {
     run = run_command("p w")
     if end == `\endinput a-b` {
       line = if lead.has('\n') or lead.has('\r') { 2 } else { 1 }
@@ -345,8 +353,7 @@ test "a list is called empty just when it has no words, however it's laid out" w
 }
 
 test "a malformed entry or a missing file is reported before an empty list" with scenarios {
-  with_files("a1b", "", () => {
-    write_file("bad", "12-")
+  with_files([("p", "a1b"), ("w", ""), ("bad", "12-")], () => {
     expect run_command("bad w") == refusal("bad:1: 12-: a gap can have only one digit")
     expect run_command("p w bad")
       == refusal("bad:1: 12-: a word can have only letters, apostrophes and hyphens")
@@ -355,8 +362,7 @@ test "a malformed entry or a missing file is reported before an empty list" with
 }
 
 test "an empty pattern file and an empty exception file are valid" with scenarios {
-  with_files("", "ab", () => {
-    write_file("e", "")
+  with_files([("p", ""), ("w", "ab"), ("e", "")], () => {
     expect run_command("p w e") == CommandResult {
       stdout: "1 of 1 word hyphenated correctly, with 0 patterns and 0 exceptions.\n",
     }
@@ -364,7 +370,7 @@ test "an empty pattern file and an empty exception file are valid" with scenario
 }
 
 test "a pattern applies though a joined file's byte-order mark comes before it" with scenarios {
-  with_files("\u{feff}a1\n\u{feff}a2b\n", "ta-ble a-c", () => {
+  with_files([("p", "\u{feff}a1\n\u{feff}a2b\n"), ("w", "ta-ble a-c")], () => {
     run = run_command("p w")
     expect run.exit_code == 1
     expect run.stdout.contains("w:1: ta-ble  at ta|ble, 2 from a2b (p:2)\n")
@@ -386,19 +392,19 @@ test "findings have the right lines, whatever ends them and with byte-order mark
 
     """
   patterns = "\u{feff}% first\rb1l\r\n\u{feff}a1b % joined\n\nz1z"
-  with_files(patterns, "pub-lic\r\n% note\rta-ble\r\n", () => {
+  with_files([("p", patterns), ("w", "pub-lic\r\n% note\rta-ble\r\n")], () => {
     expect run_command("p w") == CommandResult { exit_code: 1, stdout }
   })
 }
 
 test "a group that's cut short is refused at the line where it began" with scenarios {
-  with_files("% cut short\n\\patterns\{\na1b\n", "ta-ble\n", () => {
+  with_files([("p", "% cut short\n\\patterns\{\na1b\n"), ("w", "ta-ble\n")], () => {
     expect run_command("p w") == refusal(`p:2: \patterns: its closing brace is missing`)
   })
 }
 
 test "a pattern with an invisible character is refused, not called untested" with scenarios {
-  with_files("a1\na2b\u{200b}", "ta-ble", () => {
+  with_files([("p", "a1\na2b\u{200b}"), ("w", "ta-ble")], () => {
     expect run_command("p w")
       == refusal("p:2: a2b\u{200b}: a pattern can't have invisible characters")
   })
@@ -406,7 +412,7 @@ test "a pattern with an invisible character is refused, not called untested" wit
 
 test "a # comment is refused, and not applied as patterns" with scenarios {
   reason = "a pattern can't have a #; comments begin with %"
-  with_files("# b1l is for public\nb1l\n", "pub-lic\n", () => {
+  with_files([("p", "# b1l is for public\nb1l\n"), ("w", "pub-lic\n")], () => {
     expect run_command("p w {each("", "--repair new")}") == refusal("p:1: #: {reason}")
     expect read_file("new") is none
 
@@ -416,7 +422,7 @@ test "a # comment is refused, and not applied as patterns" with scenarios {
 }
 
 test "a reader that goes away ends the tool with 141" with scenarios {
-  with_files("a1b", "a-b", () => {
+  with_files([("p", "a1b"), ("w", "a-b")], () => {
     process = start_command("p w")
     process.close_output()
     expect process.wait_for_exit(1m) == 141
@@ -445,7 +451,7 @@ test "repairs are reported and saved, and the new file passes and is never repla
 
     """
   patterns = "% Our patterns\n\\patterns\{\nb1l a1b\n}\n\\hyphenation\{pro-ject}\n\\endinput\n"
-  with_files(patterns, "pub-lic\nta-ble\nca-ble\nPa-per\npro-ject\n", () => {
+  with_files([("p", patterns), ("w", "pub-lic\nta-ble\nca-ble\nPa-per\npro-ject\n")], () => {
     expect run_command("p w --repair new.txt") == CommandResult { exit_code: 1, stdout }
     repaired = patterns.replace("a1b\n", "a1b\nab2le.\n.pa1per.\n")
     expect read_file("new.txt") == repaired
@@ -484,8 +490,13 @@ test "a conflict, a winning 9 and an exception's mistake are beyond repair" with
     With 0 repairs: 1 of 5 words.
 
     """
-  with_files("r9k\n", "re-cord\nrec-ord\nmark\nta-ble\nmar-ket\n", () => {
-    write_file("e", "tab-le\n")
+  files: Files = [
+    ("p", "r9k\n"),
+    ("w", "re-cord\nrec-ord\nmark\nta-ble\nmar-ket\n"),
+    ("e", "tab-le\n"),
+  ]
+
+  with_files(files, () => {
     expect run_command("p w e --repair new.txt") == CommandResult { exit_code: 1, stdout }
     expect read_file("new.txt") == "r9k\n"
   })
@@ -505,8 +516,7 @@ test "a repair doesn't spoil an unlisted exception's word" with scenarios {
     With 2 repairs: 2 of 2 words.
 
     """
-  with_files("", "sing-er\nring-er\n", () => {
-    write_file("e", "fin-ger\nbring-er\n")
+  with_files([("p", ""), ("w", "sing-er\nring-er\n"), ("e", "fin-ger\nbring-er\n")], () => {
     expect run_command("p w e --left-min 2 --right-min 2 --repair new.txt")
       == CommandResult { exit_code: 1, stdout }
   })
@@ -528,7 +538,7 @@ test "no repair has the letters and dots of another pattern" with scenarios {
     With 3 repairs: 2 of 2 words.
 
     """
-  with_files(".ab1c.\n1bcd\n", "a-b-c\na-b-c-d\n", () => {
+  with_files([("p", ".ab1c.\n1bcd\n"), ("w", "a-b-c\na-b-c-d\n")], () => {
     expect run_command("p w --repair new.txt") == CommandResult { exit_code: 1, stdout }
   })
 }
@@ -549,7 +559,7 @@ test "a repair that later ones make needless isn't reported" with scenarios {
     With 2 repairs: 4 of 4 words.
 
     """
-  with_files("", "c-a\na-a\nc-c\nb-c\n", () => {
+  with_files([("p", ""), ("w", "c-a\na-a\nc-c\nb-c\n")], () => {
     expect run_command("p w --repair new.txt") == CommandResult { exit_code: 1, stdout }
   })
 }
@@ -568,7 +578,7 @@ test "a repair has at most eight characters" with scenarios {
     With 2 repairs: 2 of 2 words.
 
     """
-  with_files("n1s\n", "under-stand-ing un-sung\n", () => {
+  with_files([("p", "n1s\n"), ("w", "under-stand-ing un-sung\n")], () => {
     expect run_command("p w --left-min 2 --right-min 3 --repair new.txt")
       == CommandResult { exit_code: 1, stdout }
   })
@@ -581,14 +591,14 @@ test "with nothing to repair, the file is an exact copy and the exit code is 0" 
 
     """
   patterns = "\u{feff}a1b\r\n\r% no line end"
-  with_files(patterns, "ta-ble", () => {
+  with_files([("p", patterns), ("w", "ta-ble")], () => {
     expect run_command("p w --repair new.txt") == CommandResult { stdout }
     expect read_file("new.txt") == patterns
   })
 }
 
 test "bad input writes nothing, and is reported before a file that exists" with scenarios {
-  with_files("a1b", "", () => {
+  with_files([("p", "a1b"), ("w", "")], () => {
     target = each("new.txt", "p", "missing/new.txt")
     expect run_command("p w --repair {target}") == refusal("w: the word list has no words")
     expect run_command("p x --repair {target}") == refusal("x: no such file or folder")
@@ -598,7 +608,7 @@ test "bad input writes nothing, and is reported before a file that exists" with 
 
 test "a file that can't be written is named, with no report and exit code 3" with scenarios {
   (patterns, words) = each(("", "a-b"), ("b1l\n", "ta-ble\n"))
-  with_files(patterns, words, () => {
+  with_files([("p", patterns), ("w", words)], () => {
     stderr = "hyphaudit: missing/new.txt: couldn't be written: no such file or folder\n"
     expect run_command("p w --repair missing/new.txt") == CommandResult { exit_code: 3, stderr }
   })
@@ -608,8 +618,13 @@ test "the whole report with repairs, and the file, are the model's" (sample: Sam
     with scenarios {
   (language, words) = (sample.language(), sample.word_list())
   model = model_report.Audit { language, words }
-  with_files(language.patterns.map(text => "{text}\n").join(""), words.join("\n"), () => {
-    write_file("e", language.exceptions.join("\n"))
+  files: Files = [
+    ("p", language.patterns.map(text => "{text}\n").join("")),
+    ("w", words.join("\n")),
+    ("e", language.exceptions.join("\n")),
+  ]
+
+  with_files(files, () => {
     run = run_command("p w e --left-min {sample.left} --right-min {sample.right} --repair new")
     if words.is_empty() {
       expect run == refusal("w: the word list has no words") and read_file("new") is none
@@ -629,14 +644,14 @@ test "the whole report with repairs, and the file, are the model's" (sample: Sam
 
 test "of two runs that name the same new file, one saves it and the other is refused"
     with scenarios {
-  with_files("", "a-b", () => {
-    write_file("other", "c-d")
+  with_files([("p", ""), ("w", "a-b"), ("other", "c-d")], () => {
     scenarios.check_concurrent("p w --repair new", "p other --repair new")
   })
 }
 
 test "a kill, a power loss or a failing disk leaves the whole file or none" with scenarios {
-  with_files("a1b", "ta-ble", () => scenarios.check_all_or_nothing("p w --repair new"))
+  files: Files = [("p", "a1b"), ("w", "ta-ble")]
+  with_files(files, () => scenarios.check_all_or_nothing("p w --repair new"))
 }
 
 test "an exception finishes what patterns can't repair, and the new file passes" with scenarios {
@@ -658,7 +673,7 @@ test "an exception finishes what patterns can't repair, and the new file passes"
     With 2 repairs: 2 of 2 words.
 
     """
-  with_files("b9l\n", "pub-lic\nta-ble\n", () => {
+  with_files([("p", "b9l\n"), ("w", "pub-lic\nta-ble\n")], () => {
     expect run_command("p w --repair new --add-exceptions")
       == CommandResult { exit_code: 1, stdout }
     expect read_file("new") == "\\patterns\{\nb9l\n.ta1ble.\n}\n\\hyphenation\{\nta-ble\n}\n"
@@ -702,7 +717,7 @@ test "a word that's listed twice gets one exception, with its capitals and all i
 
     """
   words = "ca-tas-tro-phe\nCat-a-stroph-ic\ncat-a-stroph-ic\n"
-  with_files(".ca1t tas1t tro1ph % no line end", words, () => {
+  with_files([("p", ".ca1t tas1t tro1ph % no line end"), ("w", words)], () => {
     expect run_command("p w --left-min 2 --right-min 3 --repair new --add-exceptions")
       == CommandResult { exit_code: 1, stdout }
     expect run_command("new w --left-min 2 --right-min 3") == CommandResult {
@@ -748,8 +763,13 @@ test "new exceptions go before the end of the input, and an old one's mistakes s
 
     """
   patterns = "\\patterns\{\nb9l\n}\n\\hyphenation\{pro-ject}\n\\endinput\nnot read\n"
-  with_files(patterns, "pub-lic\nblue\nrec-ord\npro-ject\nblack\n", () => {
-    write_file("e", "re-cord\n")
+  files: Files = [
+    ("p", patterns),
+    ("w", "pub-lic\nblue\nrec-ord\npro-ject\nblack\n"),
+    ("e", "re-cord\n"),
+  ]
+
+  with_files(files, () => {
     expect run_command("p w e --repair new --add-exceptions")
       == CommandResult { exit_code: 1, stdout }
     expect read_file("new") == patterns.replace("\\end", "\\hyphenation\{\nblue\nblack\n}\n\\end")
@@ -772,7 +792,7 @@ test "if patterns repair everything, there's no new group" with scenarios {
     With 1 repair: 2 of 2 words.
 
     """
-  with_files("b1l\n", "pub-lic\nblue\n", () => {
+  with_files([("p", "b1l\n"), ("w", "pub-lic\nblue\n")], () => {
     expect run_command("p w --repair new --add-exceptions")
       == CommandResult { exit_code: 1, stdout }
     expect read_file("new") == "b1l\n.b2lue.\n"
@@ -782,7 +802,7 @@ test "if patterns repair everything, there's no new group" with scenarios {
 test "an exception in the pattern file, or a listing that would be spoiled, prevents a new one"
     with scenarios {
   (patterns, words) = each((`\hyphenation{re-cord}`, "rec-ord"), ("", "re-cord rec-ord"))
-  with_files(patterns, words, () => {
+  with_files([("p", patterns), ("w", words)], () => {
     run = run_command("p w --repair new --add-exceptions")
     expect run.stdout.contains("Beyond repair (2)") and run == run_command("p w --repair plain")
     expect read_file("new") == patterns
@@ -819,7 +839,7 @@ test "of two listings that disagree, the one that spoils nothing becomes the exc
     1 of 2 words hyphenated correctly, with 1 pattern and 1 exception.
 
     """
-  with_files("b9l\n", "ta-ble\ntable\n", () => {
+  with_files([("p", "b9l\n"), ("w", "ta-ble\ntable\n")], () => {
     expect run_command("p w --repair new --add-exceptions")
       == CommandResult { exit_code: 1, stdout }
     expect read_file("new") == "\\patterns\{\nb9l\n}\n\\hyphenation\{\ntable\n}\n"
@@ -828,7 +848,7 @@ test "of two listings that disagree, the one that spoils nothing becomes the exc
 }
 
 test "--add-exceptions without --repair is refused, before any file is read" with scenarios {
-  with_files("b9l\n", "ta-ble\n", () => {
+  with_files([("p", "b9l\n"), ("w", "ta-ble\n")], () => {
     expect run_command("{each("p w", "missing w", "w p")} --add-exceptions")
       == refusal("--add-exceptions needs --repair")
   })
@@ -838,8 +858,13 @@ test "the whole report with new exceptions, and the file, are the model's" (samp
     with scenarios {
   (language, words) = (sample.language(), sample.word_list())
   model = model_report.Audit { language, words }
-  with_files(language.patterns.map(text => "{text}\n").join(""), words.join("\n"), () => {
-    write_file("e", language.exceptions.join("\n"))
+  files: Files = [
+    ("p", language.patterns.map(text => "{text}\n").join("")),
+    ("w", words.join("\n")),
+    ("e", language.exceptions.join("\n")),
+  ]
+
+  with_files(files, () => {
     margins = "--left-min {language.left} --right-min {language.right}"
     run = run_command("p w e {margins} --repair new --add-exceptions")
     if words.is_empty() {
@@ -890,13 +915,13 @@ test "a plain list that gets exceptions becomes a group of patterns" with scenar
     1 of 1 word hyphenated correctly, with 2 patterns and 1 exception.
 
     """
-  with_files("% Our patterns\nb9l\n", "pub-lic\nta-ble\n", () => {
+  files: Files = [("p", "% Our patterns\nb9l\n"), ("w", "pub-lic\nta-ble\n"), ("other", "cat\n")]
+  with_files(files, () => {
     expect run_command("p w --repair new --add-exceptions")
       == CommandResult { exit_code: 1, stdout }
     expect read_file("new")
       == "\\patterns\{\n% Our patterns\nb9l\n.ta1ble.\n}\n\\hyphenation\{\nta-ble\n}\n"
 
-    write_file("other", "cat\n")
     expect run_command("new other") == CommandResult { stdout: second }
   })
 }
@@ -920,18 +945,17 @@ test "new patterns get a group of their own in a file that has only exceptions" 
     1 of 1 word hyphenated correctly, with 1 pattern and 1 exception.
 
     """
-  with_files("\\hyphenation\{pro-ject}\n", "pa-per\n", () => {
+  with_files([("p", "\\hyphenation\{pro-ject}\n"), ("w", "pa-per\n"), ("other", "cat\n")], () => {
     expect run_command("p w --repair new") == CommandResult { exit_code: 1, stdout }
     expect read_file("new") == "\\hyphenation\{pro-ject}\n\\patterns\{\n.pa1per.\n}\n"
 
-    write_file("other", "cat\n")
     expect run_command("new other") == CommandResult { stdout: second }
   })
 }
 
 test "a comment that touches the last pattern is moved off it, so TeX adds nothing to it"
     with scenarios {
-  with_files("\\patterns\{\nb1l% as in public\n}\n", "pub-lic\npa-per\n", () => {
+  with_files([("p", "\\patterns\{\nb1l% as in public\n}\n"), ("w", "pub-lic\npa-per\n")], () => {
     expect run_command("p w --repair new").exit_code == 1
     expect read_file("new") == "\\patterns\{\nb1l % as in public\n.pa1per.\n}\n"
   })
@@ -959,7 +983,7 @@ test "a typesetter reads each repair, and all that it read before, however the f
 ) with scenarios {
   text = (lead?.text else "") + layouts.lay_out(runs, is_ended).text
   words = "{each("pi-per", "piper")} {each(monotonous, "a")}"
-  with_files(text, words, () => {
+  with_files([("p", text), ("w", words)], () => {
     run = run_command("p w --repair new --add-exceptions")
     expect run.exit_code == if words.has('-') { 1 } else { 0 }
     repaired = read_file("new") else panic("nothing was saved")
@@ -978,16 +1002,14 @@ const readme: [u8] = embed "../README.md"
 const example: [(Str, [u8])] = embed "../example/"
 
 test "the example prints what the README shows" with scenarios {
-  with_files("", "", () => {
-    for (name, contents) in example { write_file(name, contents) }
+  with_files(example, () => {
     run = run_command("patterns.txt words.txt exceptions.txt")
     expect run.exit_code == 1 and readme.contains("```\n{run.stdout}```")
   })
 }
 
 test "the example's repairs are those that the README shows" with scenarios {
-  with_files("", "", () => {
-    for (name, contents) in example { write_file(name, contents) }
+  with_files(example, () => {
     run = run_command("patterns.txt words.txt exceptions.txt --repair new.txt")
     (_, some(end)) = run.stdout.cut_text("Repairs (") else panic("there are no repairs")
     expect run.exit_code == 1 and readme.contains("```\nRepairs ({end}```")

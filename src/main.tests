@@ -1,6 +1,7 @@
 // These tests run the real main on a simulated machine.
 import server/scenarios { CommandResult, read_file, run_command, start_command, write_file }
 import ./layouts { Run, Separator }
+import ./model { Language }
 import ./model_repairs { Job }
 import ./model_report
 import ./samples { Sample, Stubborn }
@@ -258,28 +259,71 @@ test "a capital matches its small letter, but only in the same encoding" with sc
   })
 }
 
-test "the whole report and the exit code are the model's" (sample: Sample) with scenarios {
-  language = sample.language()
-  model = model_report.Audit { language, words: sample.word_list() }
-  files: Files = [
-    ("p", language.patterns.join("\n")),
-    ("w", model.words.join("\n")),
-    ("e", language.exceptions.join("\n")),
-  ]
+table Mode       | options: Str {
+  audit          | ""
+  repair         | "--repair new"
+  add_exceptions | "--repair new --add-exceptions"
+}
+
+fn ended_lines(entries: [Text]) -> Text { entries.map(entry => "{entry}\n").join("") }
+
+// The repaired file that the model expects, for a plain list of patterns.
+fn expected_file(job: Job, mode: Mode) -> Text? {
+  if mode is :audit { return none }
+  choices = job.new_patterns()
+  patterns = ended_lines(job.language.patterns + choices.map(choice => choice.text))
+  excepted = if mode is :add_exceptions { job.new_exceptions(choices) } else { [] }
+  if excepted.is_empty() { return patterns }
+  exceptions = ended_lines(excepted.map(index => job.words[index]))
+  "\\patterns\{\n{patterns}}\n\\hyphenation\{\n{exceptions}}\n"
+}
+
+fn expect_the_models_answer(language: Language, words: [Text], mode: Mode) {
+  model = model_report.Audit { language, words }
+
+  // The last line is left open for an audit, and ended where the repairs will follow it.
+  patterns = if mode is :audit {
+    language.patterns.join("\n")
+  } else {
+    ended_lines(language.patterns)
+  }
+
+  files: Files = [("p", patterns), ("w", words.join("\n")), ("e", language.exceptions.join("\n"))]
 
   with_files(files, () => {
-    run = run_command("p w e --left-min {sample.left} --right-min {sample.right}")
-    if model.words.is_empty() {
-      expect run == refusal("w: the word list has no words")
+    margins = "--left-min {language.left} --right-min {language.right}"
+    run = run_command("p w e {margins} {mode.options}")
+    if words.is_empty() {
+      expect run == refusal("w: the word list has no words") and read_file("new") is none
       return
     }
 
-    expect run.exit_code == if model.words.all(word => model.is_correct(word)) { 0 } else { 1 }
+    expect run.exit_code == if words.all(word => model.is_correct(word)) { 0 } else { 1 }
 
-    expected = model.lines()
+    expected = if mode is :audit {
+      model.lines()
+    } else {
+      model.lines_with_repairs(adds_exceptions: mode is :add_exceptions)
+    }
+
     expect run.stdout.lines().size == expected.size
     for at, line in run.stdout.lines() { expect expected[at].any(choice => choice == line) }
+    expect read_file("new") == expected_file(Job { language, words }, mode)
   })
+}
+
+test "the whole report and the exit code are the model's" (sample: Sample) with scenarios {
+  expect_the_models_answer(sample.language(), sample.word_list(), :audit)
+}
+
+test "the whole report with repairs, and the file, are the model's" (sample: Sample)
+    with scenarios {
+  expect_the_models_answer(sample.language(), sample.word_list(), :repair)
+}
+
+test "the whole report with new exceptions, and the file, are the model's" (sample: Stubborn)
+    with scenarios {
+  expect_the_models_answer(sample.language(), sample.word_list(), :add_exceptions)
 }
 
 fn refusal(message: Str) -> CommandResult {
@@ -614,34 +658,6 @@ test "a file that can't be written is named, with no report and exit code 3" wit
   })
 }
 
-test "the whole report with repairs, and the file, are the model's" (sample: Sample)
-    with scenarios {
-  (language, words) = (sample.language(), sample.word_list())
-  model = model_report.Audit { language, words }
-  files: Files = [
-    ("p", language.patterns.map(text => "{text}\n").join("")),
-    ("w", words.join("\n")),
-    ("e", language.exceptions.join("\n")),
-  ]
-
-  with_files(files, () => {
-    run = run_command("p w e --left-min {sample.left} --right-min {sample.right} --repair new")
-    if words.is_empty() {
-      expect run == refusal("w: the word list has no words") and read_file("new") is none
-      return
-    }
-
-    expect run.exit_code == if words.all(word => model.is_correct(word)) { 0 } else { 1 }
-
-    expected = model.lines_with_repairs()
-    expect run.stdout.lines().size == expected.size
-    for at, line in run.stdout.lines() { expect expected[at].any(choice => choice == line) }
-
-    added = Job { language, words }.new_patterns().map(choice => choice.text)
-    expect read_file("new") == (language.patterns + added).map(text => "{text}\n").join("")
-  })
-}
-
 test "of two runs that name the same new file, one saves it and the other is refused"
     with scenarios {
   with_files([("p", ""), ("w", "a-b"), ("other", "c-d")], () => {
@@ -851,40 +867,6 @@ test "--add-exceptions without --repair is refused, before any file is read" wit
   with_files([("p", "b9l\n"), ("w", "ta-ble\n")], () => {
     expect run_command("{each("p w", "missing w", "w p")} --add-exceptions")
       == refusal("--add-exceptions needs --repair")
-  })
-}
-
-test "the whole report with new exceptions, and the file, are the model's" (sample: Stubborn)
-    with scenarios {
-  (language, words) = (sample.language(), sample.word_list())
-  model = model_report.Audit { language, words }
-  files: Files = [
-    ("p", language.patterns.map(text => "{text}\n").join("")),
-    ("w", words.join("\n")),
-    ("e", language.exceptions.join("\n")),
-  ]
-
-  with_files(files, () => {
-    margins = "--left-min {language.left} --right-min {language.right}"
-    run = run_command("p w e {margins} --repair new --add-exceptions")
-    if words.is_empty() {
-      expect run == refusal("w: the word list has no words") and read_file("new") is none
-      return
-    }
-
-    expect run.exit_code == if words.all(word => model.is_correct(word)) { 0 } else { 1 }
-
-    expected = model.lines_with_repairs(adds_exceptions: true)
-    expect run.stdout.lines().size == expected.size
-    for at, line in run.stdout.lines() { expect expected[at].any(choice => choice == line) }
-
-    job = Job { language, words }
-    choices = job.new_patterns()
-    added = job.new_exceptions(choices).map(index => "{words[index]}\n").join("")
-    patterns = language.patterns + choices.map(choice => choice.text)
-    list = patterns.map(text => "{text}\n").join("")
-    grouped = "\\patterns\{\n{list}}\n\\hyphenation\{\n{added}}\n"
-    expect read_file("new") == if added.is_empty() { list } else { grouped }
   })
 }
 

@@ -13,6 +13,8 @@ fn language_of(patterns: Str) -> Language {
 
 fn Plan.pattern_texts(self) -> List<Text> { @patterns.map(choice => choice.pattern.text) }
 
+fn Plan.exception_texts(self) -> List<Text> { @exceptions.map(word => word.text) }
+
 fn slips_of(by_word: [List<Mistake>]) -> List<Slip> {
   var slips = List<Slip>()
   for word, found in by_word {
@@ -43,59 +45,26 @@ test "the repairs, and the mistakes beyond repair, are the model's" (sample: Sam
   expect slips_of(found.beyond_repair) == job.beyond_repair(expected)
 }
 
-test "no choice of the repairs spoils a trusted word, before or after pruning" (
-  sample: Sample,
-  left_out: List<u8>,
-) {
-  job = Job { language: sample.language(), words: sample.word_list() }
-  var added = plan_for(job.language, job.words).pattern_texts()
-  for pick in left_out.first_items(3) {
-    if not added.is_empty() { _ = added.remove(Int(pick) % added.size) }
-  }
-
-  findings = audit.run(inputs_of(job.language, job.words))
-  for base in [job.language, pruned(job.language, findings)] {
-    repaired = Language { ..base, patterns: base.patterns + added }
-    for word in job.trusted() {
-      (before, after) = (job.language.breaks(word), repaired.breaks(word))
-      for gap in repaired.gaps(word) {
-        expect after.has(gap) == before.has(gap) or after.has(gap) == has_hyphen(word, gap)
-      }
-    }
-  }
-}
-
-test "a second audit finds just what's beyond repair, and needs every repair" (sample: Sample) {
-  (language, words) = (sample.language(), sample.word_list())
-  found = plan_for(language, words)
-  repaired = Language { ..language, patterns: language.patterns + found.pattern_texts() }
-  second = audit.run(inputs_of(repaired, words))
-  expect slips_of(second.mistakes) == slips_of(found.beyond_repair)
-  for id in language.patterns.size..repaired.patterns.size {
-    expect not second.is_redundant[id] and second.coverage[id] is :tested(_, _)
-  }
-}
-
 fn Plan.exception_names(self) -> List<Text> { @exceptions.map(word => "{word.text} {word.place}") }
 
-fn finished(patterns: Str, words: [Text]) -> Plan {
+fn plan_with_exceptions(patterns: Str, words: [Text]) -> Plan {
   plan_for(language_of(patterns), words, adds_exceptions: true)
 }
 
 test "a word gets one exception, spelled as it's first listed, and only on request" {
   words: List<Text> = ["pub-lic", "Ta-ble", "blue", "ta-ble"]
-  expect finished("b9l", words).exception_names() == ["Ta-ble w:2", "blue w:3"]
-  expect finished("b9l", words).correct_word_count() == 4
+  expect plan_with_exceptions("b9l", words).exception_names() == ["Ta-ble w:2", "blue w:3"]
+  expect plan_with_exceptions("b9l", words).correct_word_count() == 4
   expect plan_for(language_of("b9l"), words).exceptions.is_empty()
 }
 
 test "a listing gets no exception if that would spoil another listing" {
   words: List<Text> = each(["re-cord", "rec-ord"], ["re-cord", "Record"], ["record", "re-cord"])
-  expect finished("", words) == plan_for(language_of(""), words)
+  expect plan_with_exceptions("", words) == plan_for(language_of(""), words)
 }
 
 test "of listings that disagree, one that spoils no other gets the exception" {
-  found = finished("b9l", ["ta-ble", "table"])
+  found = plan_with_exceptions("b9l", ["ta-ble", "table"])
   expect found.exception_names() == ["table w:2"]
   expect slips_of(found.beyond_repair) == [Slip { word: 0, gap: 2 }]
 }
@@ -133,30 +102,48 @@ test "however three listings of a word are hyphenated, the exceptions are the mo
   expect_the_models_exceptions(Job { language, words: [each(ways), each(ways), each(ways)] })
 }
 
+fn expect_nothing_spoiled(job: Job, new_patterns: [Text], new_exceptions: [Text]) {
+  findings = audit.run(inputs_of(job.language, job.words))
+  for base in [job.language, pruned(job.language, findings)] {
+    repaired = Language {
+      ..base,
+      patterns: base.patterns + new_patterns,
+      exceptions: base.exceptions + new_exceptions,
+    }
+
+    expect not job.trusted().any(word => spoils(job.language, repaired, word))
+  }
+}
+
+test "no choice of the new patterns spoils a trusted word, before or after pruning" (
+  sample: Sample,
+  left_out: List<u8>,
+) {
+  job = Job { language: sample.language(), words: sample.word_list() }
+  var added = plan_for(job.language, job.words).pattern_texts()
+  for pick in left_out.first_items(3) {
+    if not added.is_empty() { _ = added.remove(Int(pick) % added.size) }
+  }
+
+  expect_nothing_spoiled(job, added, [])
+}
+
 test "the exceptions spoil no trusted word, with or without the new patterns and pruning" (
   sample: Stubborn,
 ) {
   job = Job { language: sample.language(), words: sample.word_list() }
   found = plan_for(job.language, job.words, adds_exceptions: true)
-  findings = audit.run(inputs_of(job.language, job.words))
-  for base in [job.language, pruned(job.language, findings)] {
-    exceptions = base.exceptions + found.exceptions.map(word => word.text)
-    for patterns in [base.patterns, base.patterns + found.pattern_texts()] {
-      repaired = Language { ..base, patterns, exceptions }
-      expect not job.trusted().any(word => spoils(job.language, repaired, word))
-    }
-  }
+  expect_nothing_spoiled(job, [], found.exception_texts())
+  expect_nothing_spoiled(job, found.pattern_texts(), found.exception_texts())
 }
 
-test "a second audit finds just what the exceptions leave, and needs every repair" (
-  sample: Stubborn,
-) {
-  (language, words) = (sample.language(), sample.word_list())
-  found = plan_for(language, words, adds_exceptions: true)
+// A second audit finds just what's beyond repair, and needs every repair.
+fn expect_a_second_audit_to_agree(language: Language, words: [Text], adds_exceptions: Bool) {
+  found = plan_for(language, words, adds_exceptions)
   repaired = Language {
     ..language,
     patterns: language.patterns + found.pattern_texts(),
-    exceptions: found.exceptions.map(word => word.text) + language.exceptions,
+    exceptions: found.exception_texts() + language.exceptions,
   }
 
   second = audit.run(inputs_of(repaired, words))
@@ -165,4 +152,12 @@ test "a second audit finds just what the exceptions leave, and needs every repai
   for id in language.patterns.size..repaired.patterns.size {
     expect not second.is_redundant[id] and second.coverage[id] is :tested(_, _)
   }
+}
+
+test "a second audit agrees with a plan of new patterns" (sample: Sample) {
+  expect_a_second_audit_to_agree(sample.language(), sample.word_list(), adds_exceptions: false)
+}
+
+test "a second audit agrees with a plan that has new exceptions too" (sample: Stubborn) {
+  expect_a_second_audit_to_agree(sample.language(), sample.word_list(), adds_exceptions: true)
 }

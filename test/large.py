@@ -4,12 +4,10 @@
 It then deletes what the report says can go, and checks that no word's breaks have changed.
 An optional argument sets the number of words.
 """
-import os
-import re
-import subprocess
 import sys
 
 from language import hyphenate, make_patterns, make_word, written
+from program import run, section, write_lines
 
 WORD_COUNT = int(sys.argv[1]) if len(sys.argv) > 1 else 50_000
 EXCEPTION_COUNT = 1_000
@@ -18,16 +16,14 @@ EXCEPTION_COUNT = 1_000
 def audit(**files):
     """Returns the report, after checking that it found every word to be correct."""
     for name, entries in files.items():
-        with open(name, "w", encoding="utf-8") as file:
-            file.write("\n".join(entries))
-    report = subprocess.check_output([os.environ["PROGRAM"], *files], encoding="utf-8")
+        write_lines(name, entries)
+    report = run(*files, exit_code=0)
     assert report.splitlines()[-1].startswith(f"{WORD_COUNT:,} of {WORD_COUNT:,} words")
     return report
 
 
 def without_section(entries, report, title):
-    [section] = [part for part in report.split("\n\n") if part.startswith(title)]
-    named = {int(line) for line in re.findall(r"^  \w+:(\d+):", section, re.MULTILINE)}
+    named = {int(line.split(":")[1]) for line in section(report, title)}
     assert named
     return [entry for line, entry in enumerate(entries, 1) if line not in named]
 

@@ -116,6 +116,7 @@ proof fn after_inserting(
   beyond_repair: [List<Mistake>],
   overrides: [Word],
 ) {
+  // The prover needs these twice: `about` says when to try this lemma, and `require` what it needs.
   about are_mistakes_of(after_patterns, mended, inputs),
     is_finished(inputs, after_patterns, new_exceptions, beyond_repair),
     inserts_all(overrides, inputs.exceptions.words, new_exceptions)
@@ -130,11 +131,6 @@ proof fn after_inserting(
 
   claim every index, word in inputs.words {
     leaves_just(mended, overrides, inputs, word, beyond_repair[index])
-  }
-
-  only_correct(inputs, mended, after_patterns, new_exceptions)
-  prove every index, word in inputs.words {
-    leaves_just(mended, overrides, inputs, word, beyond_repair[index])
   } by {
     exceptions_leave_the_unfixed(
       inputs,
@@ -146,6 +142,8 @@ proof fn after_inserting(
       beyond_repair[index],
     )
   }
+
+  only_correct(inputs, mended, after_patterns, new_exceptions)
 }
 
 proof fn exceptions_leave_the_unfixed(

@@ -187,6 +187,7 @@ pub proof fn mistakes_if_settled(
   after_patterns: [List<Mistake>],
   mended: [Pattern],
 ) {
+  // The prover needs these twice: `about` says when to try this lemma, and `require` what it needs.
   about is_settled(inputs, by_word, new_patterns, after_patterns),
     adds_all(mended, inputs.matcher.patterns, new_patterns)
 
@@ -198,6 +199,7 @@ pub proof fn mistakes_if_settled(
     inputs.words.any(word => wins_outright(new_pattern, mended, word, inputs.margins))
   }
 
+  // This repeats part of `are_mistakes_of`, since the lemma has to be given each word.
   prove every index, word in inputs.words {
     leaves_just(mended, inputs.exceptions.words, inputs, word, after_patterns[index])
   } by {

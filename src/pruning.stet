@@ -123,6 +123,7 @@ pub proof fn word_breaks_alike(inputs: Inputs, findings: Findings, kept: Kept, w
     gap_breaks_alike(patterns, findings.is_redundant, kept.patterns, word.letters, gap)
   }
 
+  // This repeats part of `Kept.follows`, since the lemma has to be given each `is_deleted`.
   prove every is_deleted: List<Bool> {
     if is_advised(findings.needs, is_deleted)
         and kept.exceptions == remaining(inputs.exceptions.words, is_deleted) {
@@ -132,6 +133,7 @@ pub proof fn word_breaks_alike(inputs: Inputs, findings: Findings, kept: Kept, w
     advice_revives_nothing(inputs, findings, kept, is_deleted, word.letters)
   }
 
+  // The prover needs the second claim as a step towards the first.
   prove kept.overrides_alike(inputs, findings, word.letters)
 }
 

@@ -69,11 +69,13 @@ pub fn plan(inputs: Inputs, findings: Findings, adds_exceptions: Bool) -> Plan {
   spec after_patterns = unfixed
   beyond_repair = unfixed_by_exceptions(Exceptions(exceptions), inputs.words, unfixed)
 
-  // The new exceptions are safe, as the new patterns are, and safe repairs spoil nothing.
+  // The new exceptions are safe, as the new patterns are.
   spec new_patterns = patterns_of(patterns)
   proof exception_outcome.safe_if_allowed(
     inputs, findings.mistakes, new_patterns, after_patterns, exceptions,
   )
+
+  // Safe repairs spoil nothing.
   proof safety.harmless_if_safe(new_patterns, exceptions, inputs, findings)
 
   // Together they leave just the mistakes beyond repair.

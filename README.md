@@ -56,7 +56,8 @@ Untested patterns (1)
 
 You can delete the redundant patterns together, and the needless exceptions with them. Do that
 before you edit other patterns, or audit again. If you delete only some of the needless exceptions,
-start with those marked "replaced". Don't delete untested patterns: the list says nothing about them.
+start with those marked "replaced". Don't delete untested patterns: the list says nothing about
+them.
 
 **Deleting redundant patterns can change the breaks of words that are neither listed nor excepted.**
 The same word in another encoding counts as a different word.
@@ -149,7 +150,8 @@ page says of breaks, is about the other gaps.
   `\hyphenation{…}` groups, and its `\endinput`, are understood. Other TeX commands and `^^` escapes
   are refused, and so is a pattern with a `#`, which doesn't begin a comment.
 - **If a file has any group, a typesetter may ignore the patterns outside one,** as groff does.
-  They're still audited, and `--repair` leaves them where they are, so move them into `\patterns{…}`.
+  They're still audited, and `--repair` leaves them where they are, so move them into
+  `\patterns{…}`.
 - Patterns, words and exceptions are compared character by character as they're written, so **encode
   the list as the typesetter will get its text.** Two encodings of an accented letter are different
   letters, and a combining mark is a letter of its own.
@@ -184,18 +186,18 @@ files into entries, and wording the report and FILE, are only tested.
   one is.
 - **The blame is right.** The patterns blamed are just those that supply the winning digit at that
   gap, and their counts are true. If an exception applies to the word, it's blamed instead.
-- **It's safe to delete as this page advises.** Deleting any or all of the redundant patterns changes
-  the breaks of no listed or excepted word. Any needless exceptions can go too, so long as none goes
-  without those that it replaced.
-- **Each label is earned.** An exception is called needless, or a pattern untested, just when it fits
-  the description above. A redundant pattern is never untested, and its example is true. Every other
-  pattern beats the rest that stay, somewhere in a listed word or a needless exception's.
+- **It's safe to delete as this page advises.** Deleting any or all of the redundant patterns
+  changes the breaks of no listed or excepted word. Any needless exceptions can go too, so long as
+  none goes without those that it replaced.
+- **Each label is earned.** An exception is called needless, or a pattern untested, just when it
+  fits the description above. A redundant pattern is never untested, and its example is true. Every
+  other pattern beats the rest that stay, somewhere in a listed word or a needless exception's.
 - **Repairs do no harm.** Adding any or all of them never turns a correct gap of a trusted word into
   a mistake, even after those deletions. No new pattern has the letters and dots of another pattern,
   which TeX would refuse.
 - **Repairs do what the report says.** With all of them added, the mistakes left are just those
-  beyond repair. An audit with the same words, exceptions and margins then calls no repair redundant,
-  untested or needless. It isn't proved that no pattern could fix what's left.
+  beyond repair. An audit with the same words, exceptions and margins then calls no repair
+  redundant, untested or needless. It isn't proved that no pattern could fix what's left.
 - **Exceptions finish the job.** With `--add-exceptions`, a word keeps a mistake only if it had an
   exception or its listings disagree. The option never changes which patterns are added.
 - **Your files are safe.** The program only reads files, or saves a new one by a call of Stet's that
@@ -209,8 +211,8 @@ stops the program. The proofs take Stet's Unicode tables as given.
 
 ## What's only tested
 
-- **Reading the files.** It's proved that only a malformed pattern or word is refused as one, and that
-  each accepted entry is read once, with its letters, digits, dots and hyphens where they were
+- **Reading the files.** It's proved that only a malformed pattern or word is refused as one, and
+  that each accepted entry is read once, with its letters, digits, dots and hyphens where they were
   written. Finding the entries and their lines among whitespace, comments and byte-order marks is
   only tested. So are which commands and braces are accepted where, which characters beyond ASCII a
   word may have, and which fault is reported first.
@@ -225,8 +227,8 @@ stops the program. The proofs take Stet's Unicode tables as given.
   are compared with the slow model's too.
 - **FILE's text.** Tests show that it keeps the original's text, and that each repair is read back
   as it was meant, with lists of up to 500,000 words.
-- **What a typesetter makes of FILE.** A model of groff and TeX reads generated files, and finds each
-  repair and all that it found before. One test tries the real groff, but none runs TeX itself.
+- **What a typesetter makes of FILE.** A model of groff and TeX reads generated files, and finds
+  each repair and all that it found before. One test tries the real groff, but none runs TeX itself.
 - **Saving when things go wrong.** Tests show that FILE gets the name given, that it's whole or
   absent after a full disk, a kill or a power loss, and that only one of two runs at once saves it.
 

@@ -190,8 +190,9 @@ files into entries, and wording the report and FILE, are only tested.
   changes the breaks of no listed or excepted word. Any needless exceptions can go too, so long as
   none goes without those that it replaced.
 - **Each label is earned.** An exception is called needless, or a pattern untested, just when it
-  fits the description above. A redundant pattern is never untested, and its example is true. Every
-  other pattern beats the rest that stay, somewhere in a listed word or a needless exception's.
+  fits the description above. A redundant pattern is never untested, and its example is true. A
+  pattern with neither label beats all the others that stay, at some gap of a listed word or of a
+  needless exception.
 - **Repairs do no harm.** Adding any or all of them never turns a correct gap of a trusted word into
   a mistake, even after those deletions. No new pattern has the letters and dots of another pattern,
   which TeX would refuse.
@@ -221,7 +222,7 @@ stops the program. The proofs take Stet's Unicode tables as given.
 - **What's printed.** Tests check the error messages, the totals, and that each finding is printed
   under the right heading. The whole report is compared with a slow model's on generated languages,
   and one test follows a printed report's advice on 25,000 patterns.
-- **Two exit codes.** That a bad option gives 2, and that 141 is kept for a closed pipe, is tested.
+- **Two exit codes.** Tests show that a bad option gives 2, and that a closed pipe gives 141.
 - **Which repairs are chosen.** That `--repair` finds any new pattern at all is only tested. So are
   the choice among patterns and among listings, and the repairs' order, counts and examples. These
   are compared with the slow model's too.
